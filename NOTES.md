@@ -1,0 +1,22 @@
+# Notes
+
+## Open questions
+- **Should a failure in one set of conditions count against the others?** For now it does. A failure
+  restarts every count for its skill, so a student who failed a merge in daylight yesterday isn't
+  called ready to merge in the dark. It also means that a failure in snow undoes dry-road successes.
+- **Can a skill be shown twice in one day?** Records have no time, so a second attempt looks just
+  like a duplicate. For now a requirement counts each day once, and a day on which the skill also
+  needed a prompt doesn't count. Two successes on one day in different conditions are taken as two
+  real drives, and each can serve the requirement that it fits.
+- **Should one unclear record stop the whole report?** For now it does, since the record might be a
+  failure, and leaving it out would flatter the student.
+
+## Rules that must always hold
+1. A success that took a hint or any other help never counts, however often it happens.
+2. A demonstration that's older than I allow never counts.
+3. Work in other conditions never stands in for the conditions that I require.
+4. A duplicated record never makes a student look better prepared.
+5. An unclear record never makes a student look better prepared.
+6. After a failure, only later successes count for that skill.
+7. A student is called ready exactly when every requirement is met, and each verdict cites the
+   lessons behind it.
