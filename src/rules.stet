@@ -1,0 +1,142 @@
+// Decides which lessons count toward a requirement.
+import time { Date }
+import ./records { Lesson, Requirement }
+
+// Why a lesson in the required skill doesn't count.
+pub type Reason =
+  | not_yet_happened
+  | expired
+  | failed
+  | prompted
+  | other_conditions
+  | not_after_failure(Date)
+  | prompted_that_day
+  | day_already_counted
+
+pub data SetAside { lesson: Lesson, reason: Reason }
+
+pub data Assessment { requirement: Requirement, counted: List<Lesson>, set_aside: List<SetAside> }
+
+pub fn Assessment.is_met(self) -> Bool { @counted.size >= @requirement.times }
+
+// The rule, in the words of SPEC.md and NOTES.md. It shares no code with `assess`.
+pub spec fn demonstrates(
+  lesson: Lesson,
+  requirement: Requirement,
+  lessons: [Lesson],
+  today: Date,
+) -> Bool {
+  lesson.skill == requirement.skill
+    and lesson.outcome == :alone
+    and 0 <= time.days_between(lesson.date, today) <= requirement.within_days
+    and (every condition in requirement.conditions { lesson.conditions.has(condition) })
+    and every other in lessons { not undoes(other, lesson) }
+}
+
+// A failure undoes the successes up to and including its day, and a prompt only those of its day.
+pub spec fn undoes(other: Lesson, success: Lesson) -> Bool {
+  other.skill == success.skill and match other.outcome {
+    :alone => false
+    :prompted => other.date == success.date
+    :failed => other.date >= success.date
+  }
+}
+
+// What went wrong in one skill, whatever the conditions were.
+type Setbacks { last_failure: Date?, prompted_days: Set<Date> }
+
+fn find_setbacks(lessons: [Lesson], skill: Str) -> Setbacks {
+  claim every day: Date {
+    result.prompted_days.has(day) == any lesson in lessons {
+      lesson.skill == skill and lesson.outcome == :prompted and lesson.date == day
+    }
+  }
+
+  claim every lesson in lessons {
+    if lesson.skill == skill and lesson.outcome == :failed {
+      result.last_failure is some(day) and lesson.date <= day
+    }
+  }
+
+  claim if result.last_failure is some(day) {
+    any lesson in lessons {
+      lesson.skill == skill and lesson.outcome == :failed and lesson.date == day
+    }
+  }
+
+  failures = lessons.filter(lesson => lesson.skill == skill and lesson.outcome == :failed)
+  prompts = lessons.filter(lesson => lesson.skill == skill and lesson.outcome == :prompted)
+  Setbacks {
+    last_failure: failures.map(lesson => lesson.date).max(),
+    prompted_days: Set.of(prompts.map(lesson => lesson.date)),
+  }
+}
+
+fn objection(lesson: Lesson, requirement: Requirement, setbacks: Setbacks, today: Date) -> Reason? {
+  age = time.days_between(lesson.date, today)
+  if age < 0 { return :not_yet_happened }
+  if age > requirement.within_days { return :expired }
+
+  match lesson.outcome {
+    :failed => return :failed
+    :prompted => return :prompted
+    :alone => {}
+  }
+
+  if not requirement.conditions.all(condition => lesson.conditions.has(condition)) {
+    return :other_conditions
+  }
+
+  if setbacks.last_failure is some(day) and lesson.date <= day { return :not_after_failure(day) }
+  if setbacks.prompted_days.has(lesson.date) { return :prompted_that_day }
+
+  none
+}
+
+// Sorts the lessons in the required skill into those that count and those that don't.
+pub fn assess(requirement: Requirement, lessons: [Lesson], today: Date) -> Assessment {
+  claim result.requirement == requirement
+
+  // Only real demonstrations count, and no day counts twice.
+  claim every lesson in result.counted {
+    lessons.has(lesson) and demonstrates(lesson, requirement, lessons, today)
+  }
+
+  claim result.counted.all_distinct(lesson => lesson.date)
+
+  // No day with a demonstration is missed.
+  claim every lesson in lessons {
+    if demonstrates(lesson, requirement, lessons, today) {
+      any cited in result.counted { cited.date == lesson.date }
+    }
+  }
+
+  // As many lessons are cited as there are in the skill.
+  claim result.counted.size + result.set_aside.size
+    == lessons.count(lesson => lesson.skill == requirement.skill)
+
+  setbacks = find_setbacks(lessons, requirement.skill)
+  var counted = List<Lesson>(), set_aside = List<SetAside>(), counted_days = Set<Date>()
+  for at, lesson in lessons {
+    invariant every day: Date {
+      counted_days.has(day) == any cited in counted { cited.date == day }
+    }
+
+    invariant every earlier in lessons[..at] {
+      if demonstrates(earlier, requirement, lessons, today) { counted_days.has(earlier.date) }
+    }
+
+    if lesson.skill != requirement.skill { continue }
+
+    if objection(lesson, requirement, setbacks, today) is some(reason) {
+      set_aside.push(SetAside { lesson, reason })
+    } else if counted_days.has(lesson.date) {
+      set_aside.push(SetAside { lesson, reason: :day_already_counted })
+    } else {
+      counted_days.add(lesson.date)
+      counted.push(lesson)
+    }
+  }
+
+  Assessment { requirement, counted, set_aside }
+}
