@@ -1,0 +1,54 @@
+// Adds the requirements up into a verdict on each skill, and on the student.
+import time { Date }
+import ./records { Lesson, Requirement }
+import ./rules { Assessment }
+
+pub data Verdict { today: Date, assessments: List<Assessment> }
+
+pub fn judge(requirements: [Requirement], lessons: [Lesson], today: Date) -> Verdict {
+  claim result.today == today and result.assessments.size == requirements.size
+  claim every at, requirement in requirements {
+    result.assessments[at] == rules.assess(requirement, lessons, today)
+  }
+
+  Verdict {
+    today,
+    assessments: requirements.map(requirement => rules.assess(requirement, lessons, today)),
+  }
+}
+
+// Returns the required skills, in the order in which the instructor first named them.
+pub fn Verdict.skills(self) -> List<Text> {
+  Set.of(@assessments.map(assessment => assessment.requirement.skill)).keys()
+}
+
+pub fn Verdict.is_ready_in(self, skill: Str) -> Bool {
+  claim result == every assessment in @assessments {
+    assessment.requirement.skill != skill or assessment.counted.size >= assessment.requirement.times
+  }
+
+  @assessments
+    .filter(assessment => assessment.requirement.skill == skill)
+    .all(assessment => assessment.is_met())
+}
+
+pub fn Verdict.is_ready(self) -> Bool {
+  claim result
+    == every assessment in @assessments { assessment.counted.size >= assessment.requirement.times }
+
+  @assessments.all(assessment => assessment.is_met())
+}
+
+test "a skill needs all of its requirements, and the student needs every skill" {
+  today = Date.of(2024, 3, 10) else panic("that's a date")
+  parking = Requirement { skill: "parking", conditions: [], times: 1, within_days: 0 }
+  merging = Requirement { ..parking, skill: "merging" }
+  parked = Lesson { line: 2, date: today, skill: "parking", conditions: [], outcome: :alone }
+  lessons = [parked, Lesson { ..parked, line: 3, skill: "merging" }]
+  expect judge([parking, merging], lessons, today).is_ready()
+
+  verdict = judge([merging, parking, Requirement { ..merging, times: 2 }], lessons, today)
+  expect verdict.skills() == ["merging", "parking"]
+  expect verdict.is_ready_in("parking")
+  expect not verdict.is_ready_in("merging") and not verdict.is_ready()
+}
