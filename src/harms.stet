@@ -1,0 +1,85 @@
+// What must never happen to a student's standing when the records change, or time goes by.
+import time { Date }
+import ./records { Lesson, Requirement }
+import ./rules { assess, demonstrates }
+
+// Adding prompted successes and failures, in any number and order, never raises a count.
+pub proof fn help_never_adds(
+  requirement: Requirement,
+  before: [Lesson],
+  after: [Lesson],
+  today: Date,
+) {
+  require every lesson in before { after.has(lesson) }
+  require every lesson in after { before.has(lesson) or lesson.outcome != :alone }
+
+  claim assess(requirement, after, today).counted.size
+    <= assess(requirement, before, today).counted.size
+
+  no_new_day(requirement, before, today, after, today)
+}
+
+spec fn repeats(again: Lesson, original: Lesson) -> Bool {
+  again.date == original.date
+    and again.skill == original.skill
+    and every condition in again.conditions { original.conditions.has(condition) }
+}
+
+// Nor does entering records again, even with other outcomes or with conditions left out.
+pub proof fn duplicates_never_add(
+  requirement: Requirement,
+  before: [Lesson],
+  after: [Lesson],
+  today: Date,
+) {
+  require every lesson in before { after.has(lesson) }
+  require every lesson in after {
+    any original in before { repeats(lesson, original) }
+  }
+
+  claim assess(requirement, after, today).counted.size
+    <= assess(requirement, before, today).counted.size
+
+  no_new_day(requirement, before, today, after, today)
+}
+
+// Nor does waiting without another lesson.
+pub proof fn waiting_never_adds(
+  requirement: Requirement,
+  lessons: [Lesson],
+  today: Date,
+  later: Date,
+) {
+  require today <= later, every lesson in lessons { lesson.date <= today }
+
+  claim assess(requirement, lessons, later).counted.size
+    <= assess(requirement, lessons, today).counted.size
+
+  no_new_day(requirement, lessons, today, lessons, later)
+}
+
+// A count can only rise if some day has a demonstration that didn't have one before.
+proof fn no_new_day(
+  requirement: Requirement,
+  before: [Lesson],
+  today: Date,
+  after: [Lesson],
+  later: Date,
+) {
+  require every lesson in after {
+    if demonstrates(lesson, requirement, after, later) {
+      any original in before {
+        original.date == lesson.date and demonstrates(original, requirement, before, today)
+      }
+    }
+  }
+
+  claim assess(requirement, after, later).counted.size
+    <= assess(requirement, before, today).counted.size
+
+  pigeonhole(
+    assess(requirement, after, later).counted,
+    lesson => lesson.date,
+    assess(requirement, before, today).counted.map(lesson => lesson.date),
+  )
+}
