@@ -1,0 +1,35 @@
+import ./helpers { problems_of }
+
+fn read_column_a(text: Str) -> List<(Size, Text)> {
+  sheet = open(text)
+  sheet.require_columns(["a"])
+  sheet.read_rows(row => (row.line, "{row.cell("a")}"))
+}
+
+fn problems_in(text: Str) -> List<Text> {
+  problems_of(() => { _ = read_column_a(text) })
+}
+
+test "a spreadsheet's export is read, and rows keep their line numbers" {
+  expect read_column_a("\u{feff}B, A ,\r\n\r\n1, Hill Start ,\r\n,,\r\n2,\"x, y\",")
+    == [(3, "hill start"), (5, "x, y")]
+}
+
+test "a bad header is refused" {
+  expect problems_in(each("", "\u{feff}", "\n,\n")) == ["1: expected a row that names the columns"]
+  expect problems_in("\na,A") == [`2: two columns are called "a"`]
+  expect problems_in("b") == [`1: there's no "a" column`]
+  expect problems_in("\"a") == ["1: a quote isn't closed"]
+}
+
+test "every bad row is reported" {
+  expect problems_in("a,\n1\n2,\n3,,\n4,hint") == [
+    "2: expected 2 cells, but found 1",
+    "4: expected 2 cells, but found 3",
+    `5: "hint" is in a column that has no name`,
+  ]
+}
+
+test "a pair of stray quotes can't hide the rows between them" {
+  expect problems_in("a\n\"1\n2\n3\"").size == 2
+}
