@@ -1,0 +1,44 @@
+import ./helpers { problems_of }
+
+fn problems_in(text: Str) -> List<Text> {
+  problems_of(() => { _ = read(text) })
+}
+
+fn problems_in_row(row: Str) -> List<Text> { problems_in("skill,times,within_days\n{row}") }
+
+test "the other columns are conditions, and a skill with 0 times is known but not required" {
+  syllabus = read("""
+    Skill,Light,Weather,Times,Within_days
+    Merging,Dark,any,2,60
+    parking,,,1,0
+    cockpit drill,,,0,
+    """)
+  dark = Condition { kind: "light", value: "dark" }
+  expect syllabus.condition_kinds == ["light", "weather"]
+  expect syllabus.skills.keys() == ["merging", "parking", "cockpit drill"]
+  expect syllabus.requirements == [
+    Requirement { skill: "merging", conditions: [dark], times: 2, within_days: 60 },
+    Requirement { skill: "parking", conditions: [], times: 1, within_days: 0 },
+  ]
+}
+
+test "a file that requires nothing is refused" {
+  expect problems_in_row(each("", "parking,0,30")) == ["1: no skill is required"]
+}
+
+test "a bad header is refused" {
+  expect problems_in("skill,times,days") == [`1: there's no "within_days" column`]
+  expect problems_in("skill,times,within_days,date")
+    == [`1: a road condition can't be called "date"`]
+}
+
+test "a requirement that's unclear or can't be met is refused" {
+  expect problems_in_row(",1,30") == ["2: the skill is blank"]
+  expect problems_in_row("parking,,30") == [`2: times should be a whole number, not ""`]
+  expect problems_in_row("parking,-1,30") == [`2: times should be a whole number, not "-1"`]
+  expect problems_in_row("parking,1,") == [`2: within_days should be a whole number, not ""`]
+  expect problems_in_row("parking,1,9223372036854775807") == ["2: within_days is too large"]
+  expect problems_in_row("parking,3,2").is_empty()
+  expect problems_in_row("parking,4,2")
+    == ["2: 4 times can't fit within 2 days, since each day counts once"]
+}
