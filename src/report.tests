@@ -1,0 +1,72 @@
+import time { Date }
+import ./logbook
+import ./syllabus
+import ./verdict { judge }
+
+fn report_on(requirements: Str, records: Str) -> Text {
+  today = Date { year: 2024, month: 3, day: 10 }
+  course = syllabus.read("skill,light,weather,times,within_days\n{requirements}")
+  lessons = logbook.read("date,skill,light,weather,outcome\n{records}", course, today)
+  render(judge(course.requirements, lessons, today), [])
+}
+
+test "each lesson is cited in date order, with why it does or doesn't count" {
+  records = """
+    2024-03-09,merging,dark,rain,alone
+    2024-03-09,merging,dark,rain,alone
+    2024-03-08,merging,daylight,rain,alone
+    2024-03-07,merging,dark,rain,alone
+    2024-03-07,merging,dark,rain,prompted
+    2024-03-06,merging,daylight,dry,failed
+    2024-03-05,merging,dark,rain,alone
+    2023-03-05,merging,dark,rain,alone
+    2023-03-06,merging,dark,rain,failed
+    """
+  expect report_on("merging,dark,rain,3,30\nparking,,,1,1", records) == """
+    NOT READY on 2024-03-10: 0 of 2 skills ready
+
+    Still to show alone:
+      merging (light: dark, weather: rain) on 2 more days
+      parking (any conditions) on 1 more day
+
+    merging: NEEDS PRACTICE
+      Not met (light: dark, weather: rain): shown on 1 day, needs 3 within 30 days
+        too old: lines 9, 10
+        line 8  2024-03-05  dark, rain      alone     undone by the failure on 2024-03-06
+        line 7  2024-03-06  daylight, dry   failed    restarts the count
+        line 5  2024-03-07  dark, rain      alone     also prompted that day
+        line 6  2024-03-07  dark, rain      prompted  had help
+        line 4  2024-03-08  daylight, rain  alone     lacks light: dark
+        line 2  2024-03-09  dark, rain      alone     counts
+        line 3  2024-03-09  dark, rain      alone     that day already counts
+
+    parking: NEEDS PRACTICE
+      Not met (any conditions): shown on 0 days, needs 1 within 1 day
+        no lessons recorded
+
+    """
+}
+
+test "a ready student has nothing left to show" {
+  expect report_on("parking,,,1,30", "2024-03-09,parking,dusk,,alone") == """
+    READY on 2024-03-10: 1 of 1 skill ready
+
+    Ready: parking
+
+    parking: READY
+      Met (any conditions): shown on 1 day, needs 1 within 30 days
+        line 2  2024-03-09  dusk  alone  counts
+
+    """
+}
+
+test "a doubtful condition doesn't pass for the required one" {
+  light = each("", "any", "dark?", "not dark", "daylight/dark")
+  expect report_on("merging,dark,,1,30", "2024-03-09,merging,{light},dark,alone")
+    .starts_with("NOT READY")
+}
+
+test "a name can't send control codes to the terminal" {
+  report = report_on("a\u{1b}[2j,b\u{1b},,1,30", "2024-03-09,a\u{1b}[2j,c\u{1b},,alone")
+  expect not report.contains("\u{1b}")
+}
