@@ -14,6 +14,10 @@ pub data Syllabus {
   condition_kinds: List<Text>,
 }
 
+pub fn Syllabus.not_required(self) -> List<Text> {
+  @skills.difference(Set.of(@requirements.map(requirement => requirement.skill))).keys()
+}
+
 type Entry = required(Requirement) | not_required(skill: Text)
 
 pub fn read(text: Str) -> Syllabus {

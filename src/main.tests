@@ -1,0 +1,91 @@
+// These tests run the real main on a simulated machine.
+import server/scenarios { CommandResult, run_command, start_command, write_file }
+
+const header = "date,skill,light,outcome\n"
+
+// Runs a test at 23:00 UTC on 10 March 2024, with one night merge recorded on that day.
+fn with_tool(time_zone: Str, scene: fn()) {
+  files: [(Str, [u8])] = [
+    ("needs", "skill,light,times,within_days\nmerging,dark,1,30\nstopping,,0,\n"),
+    ("log", "date,skill,light,outcome\n2024-03-10,merging,dark,alone\n"),
+  ]
+  scenarios.run(main, autostart: false, settings: ["TZ={time_zone}"], files: files, () => {
+    start = time.parse("2024-03-10T23:00:00Z") else panic("that's a time")
+    scenarios.move_clock(start - Clock.now())
+    scene()
+  })
+}
+
+fn refused(messages: [Str]) -> CommandResult {
+  lines = messages.map(message => "readiness: {message}\n").join("")
+  CommandResult { exit_code: 2, stderr: "{lines}readiness: no verdict until that's put right\n" }
+}
+
+test "a ready student gets a report and exit code 0" with scenarios {
+  stdout = """
+    READY on 2024-03-10: 1 of 1 skill ready
+
+    Ready: merging
+    Not required: stopping
+
+    merging: READY
+      Met (light: dark): shown on 1 day, needs 1 within 30 days
+        line 2  2024-03-10  dark  alone  counts
+
+    """
+  with_tool("UTC", () => { expect run_command("log needs") == CommandResult { stdout } })
+}
+
+test "--on shows whether the evidence lasts until a test day" with scenarios {
+  with_tool("UTC", () => {
+    expect run_command("log needs --on 2024-04-09").exit_code == 0
+    late = run_command("log needs --on 2024-04-10")
+    expect late.exit_code == 1 and late.stdout.contains("too old: line 2\n")
+  })
+}
+
+test "today is the local date" with scenarios {
+  with_tool("JST-9", () => {
+    expect run_command("log needs").stdout.starts_with("READY on 2024-03-11")
+  })
+}
+
+test "no record may be later than today or the day that's judged" with scenarios {
+  with_tool("UTC", () => {
+    expect run_command("log needs --on 2024-03-09")
+      == refused(["log: line 2: the date 2024-03-10 is after 2024-03-09"])
+    write_file("log", "{header}2024-03-11,merging,dark,alone")
+    expect run_command("log needs --on 2024-03-20")
+      == refused(["log: line 2: the date 2024-03-11 is after 2024-03-10"])
+  })
+}
+
+test "unclear records are all listed, and no verdict is given" with scenarios {
+  with_tool("UTC", () => {
+    write_file("log", "{header}2024-03-01,merging,dark,alone\n2024-03-02,merging,dark,\n2024-03-03")
+    expect run_command("log needs") == refused([
+      `log: line 3: the outcome should be alone, prompted or failed, not ""`,
+      "log: line 4: expected 4 cells, but found 1",
+    ])
+  })
+}
+
+test "wrong files and options exit with 2" with scenarios {
+  with_tool("UTC", () => {
+    expect run_command("x needs") == refused([`"x": no such file or folder`])
+    expect run_command("needs log") == refused([
+      `log: line 1: there's no "times" column`,
+      `log: line 1: there's no "within_days" column`,
+    ])
+    expect run_command("log").exit_code == 2
+    expect run_command("log needs --on 2024-02-30").exit_code == 2
+  })
+}
+
+test "a report that can't be written exits with 3" with scenarios {
+  with_tool("UTC", () => {
+    process = start_command("log needs")
+    process.close_output()
+    expect process.wait_for_exit(1m) == 3
+  })
+}
