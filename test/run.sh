@@ -1,0 +1,39 @@
+#!/bin/sh
+# Tries the built program, $PROGRAM, on real files and the real clock. It runs in an empty folder.
+set -eu
+
+# Runs the program, saves what it prints in the files out and err, and checks its exit code.
+expect_exit() {
+  expected=$1
+  shift
+  code=0
+  "$PROGRAM" "$@" > out 2> err || code=$?
+  [ "$code" = "$expected" ] || { echo "$*: exit code $code, not $expected: $(cat err)"; exit 1; }
+}
+
+expect_text() {
+  grep -qF -- "$2" "$1" || { echo "expected '$2' in $1, but got: $(head "$1")"; exit 1; }
+}
+
+printf 'skill,light,times,within_days\nmerging,dark,2,30\n' > needs.csv
+
+# One night merge, entered 200,000 times, is still one.
+{
+  echo date,skill,light,outcome
+  yes 2020-03-01,merging,dark,alone | head -n 200000
+} > lessons.csv
+expect_exit 1 lessons.csv needs.csv --on 2020-03-10
+expect_text out 'shown on 1 day, needs 2'
+
+echo 2020-03-02,merging,dark,alone >> lessons.csv
+expect_exit 0 lessons.csv needs.csv --on 2020-03-10
+expect_text out 'line 200002  2020-03-02  dark  alone  counts'
+
+# By the real date, all of that expired long ago.
+expect_exit 1 lessons.csv needs.csv
+expect_text out 'shown on 0 days'
+
+echo 2020-03-03,merging,dark,faild >> lessons.csv
+expect_exit 2 lessons.csv needs.csv --on 2020-03-10
+expect_text err 'line 200003: the outcome should be'
+[ ! -s out ]
