@@ -20,3 +20,11 @@
 6. After a failure, only later successes count for that skill.
 7. A student is called ready exactly when every requirement is met, and each verdict cites the
    lessons behind it.
+
+## Other rules
+- Today is the date in the machine's time zone. An unknown zone is refused, even with `--on`.
+- A lesson dated after `--on` is refused like a future one, so looking back needs a trimmed file.
+- Requirements are refused if they require nothing, or ask for more times than the window has days.
+- A condition column can't be called `date` or `outcome`, and a column with no name has to be empty.
+- Problems are listed for one file at a time, requirements first, and one for each row.
+- Names are printed in lower case. Expired lessons are cited by line number alone.
