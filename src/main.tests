@@ -50,6 +50,24 @@ test "today is the local date" with scenarios {
   })
 }
 
+test "an unknown time zone is refused, even with --on" with scenarios {
+  message = "TZ is Mars/Olympus, but /usr/share/zoneinfo has no such time zone. "
+    + "Check the spelling, install the zone files, or set TZ to a rule such as JST-9"
+  with_tool("Mars/Olympus", () => {
+    expect run_command("log needs") == refused([message])
+    expect run_command("log needs --on 2024-03-10") == refused([message])
+  })
+}
+
+test "a lesson's day has to have begun in the local time zone" with scenarios {
+  time_zone = each("UTC", "JST-9")
+  with_tool(time_zone, () => {
+    write_file("log", "{header}2024-03-11,merging,dark,alone")
+    expect run_command("log needs --on 2024-03-20").exit_code
+      == if time_zone == "UTC" { 2 } else { 0 }
+  })
+}
+
 test "no record may be later than today or the day that's judged" with scenarios {
   with_tool("UTC", () => {
     expect run_command("log needs --on 2024-03-09")
@@ -79,6 +97,22 @@ test "wrong files and options exit with 2" with scenarios {
     ])
     expect run_command("log").exit_code == 2
     expect run_command("log needs --on 2024-02-30").exit_code == 2
+  })
+}
+
+test "a file that isn't UTF-8 is refused, and not read in part" with scenarios {
+  with_tool("UTC", () => {
+    write_file("log", concat([header, "2024-03-10,merging,dark,alone\n", [0xff], "\n"]))
+    expect run_command("log needs") == refused([`"log": it isn't UTF-8 text`])
+  })
+}
+
+test "a complaint can't send control codes to the terminal" with scenarios {
+  with_tool("UTC", () => {
+    write_file("log", "{header}2024-03-10,merging,dark,\u{1b}[2j")
+    expect run_command("log needs") == refused([
+      "log: line 2: the outcome should be alone, prompted or failed, not \"\u{fffd}[2j\"",
+    ])
   })
 }
 
