@@ -36,6 +36,20 @@ test "a ready student gets a report and exit code 0" with scenarios {
   with_tool("UTC", () => { expect run_command("log needs") == CommandResult { stdout } })
 }
 
+test "daylight can't stand in for dark, whichever column holds the light" with scenarios {
+  others = each(0, 2, 40)
+  columns = List.filled_by(others, at => "kind {at},").join("")
+  cells = "usual,".repeat(others)
+  with_tool("UTC", () => {
+    write_file("needs", "skill,times,within_days,{columns}light\nmerging,1,30,{cells}dark")
+    write_file("log", "date,skill,outcome,{columns}light\n2024-03-10,merging,alone,{cells}daylight")
+    by_day = run_command("log needs")
+    expect by_day.exit_code == 1 and by_day.stdout.ends_with("alone  lacks light: dark\n")
+    write_file("log", "date,skill,outcome,{columns}light\n2024-03-10,merging,alone,{cells}dark")
+    expect run_command("log needs").exit_code == 0
+  })
+}
+
 test "--on shows whether the evidence lasts until a test day" with scenarios {
   with_tool("UTC", () => {
     expect run_command("log needs --on 2024-04-09").exit_code == 0

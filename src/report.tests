@@ -60,6 +60,29 @@ test "a ready student has nothing left to show" {
     """
 }
 
+test "a skill with just some of its requirements met isn't ready" {
+  requirements = "merging,,rain,1,30\nparking,,,1,30\nmerging,dark,,2,30"
+  records = "2024-03-09,merging,dark,rain,alone\n2024-03-09,parking,dark,rain,alone"
+  expect report_on(requirements, records) == """
+    NOT READY on 2024-03-10: 1 of 2 skills ready
+
+    Ready: parking
+    Still to show alone:
+      merging (light: dark) on 1 more day
+
+    merging: NEEDS PRACTICE
+      Met (weather: rain): shown on 1 day, needs 1 within 30 days
+        line 2  2024-03-09  dark, rain  alone  counts
+      Not met (light: dark): shown on 1 day, needs 2 within 30 days
+        line 2  2024-03-09  dark, rain  alone  counts
+
+    parking: READY
+      Met (any conditions): shown on 1 day, needs 1 within 30 days
+        line 3  2024-03-09  dark, rain  alone  counts
+
+    """
+}
+
 test "a doubtful condition doesn't pass for the required one" {
   light = each("", "any", "dark?", "not dark", "daylight/dark")
   expect report_on("merging,dark,,1,30", "2024-03-09,merging,{light},dark,alone")

@@ -1,0 +1,247 @@
+// Compares all that the real command prints with a model that's written from README.md. The files
+// are drawn at random, with any number of condition columns, in any order and any spelling.
+import random { Rng }
+import time { Date }
+import unicode
+import server/scenarios { CommandResult, run_command, write_file }
+import ./main
+
+const skills: List<Text> = ["merging", "parking", "hill start"]
+const kinds: List<Text> = ["weather", "road", "light", "traffic", "speed", "slope"]
+const today = Date { year: 2024, month: 3, day: 2 }
+
+// `road` has a cell for each condition column. There are few values, so that they often match.
+data Need { skill: Text, road: List<Text>, times: Int, window: Int }
+data Record { line: Int = 0, age: Int, skill: Text, road: List<Text>, outcome: Text }
+data Student { kinds: List<Text>, needs: List<Need>, log: List<Record> }
+
+fn pick(edit rng: Rng, choices: [Text]) -> Text { choices[rng.below(choices.size)] }
+
+fn draw_student(edit rng: Rng) -> Student {
+  columns = rng.below(kinds.size + 1)
+  taught = skills[..rng.between(1, skills.size)]
+  var needs = List<Need>(), log = List<Record>()
+  for at in 0..rng.between(1, 6) {
+    needs.push(Need {
+      skill: pick(edit rng, taught),
+      road: List.filled_by(columns, _ => pick(edit rng, ["", "any", "good", "good", "", "poor"])),
+      times: rng.between(if at == 0 { 1 } else { 0 }, 2),  // Something has to be required.
+      window: rng.between(1, 8),
+    })
+  }
+
+  for _ in 0..rng.below(25) {
+    // A lesson is mostly in the conditions of some requirement, and often misses by just one.
+    aim = needs[rng.below(needs.size)]
+    log.push(Record {
+      age: rng.below(8),
+      skill: aim.skill,
+      road: aim.road.map(cell => {
+        if rng.chance(0.8) { cell } else { pick(edit rng, ["", "good", "poor", "good, or not"]) }
+      }),
+      outcome: if rng.chance(0.8) { "alone" } else { pick(edit rng, ["prompted", "failed"]) },
+    })
+  }
+
+  Student { kinds: copy kinds[..columns], needs, log }
+}
+
+// Writing the files
+
+fn spell(edit rng: Rng, cell: Str) -> Text {
+  typed = pick(edit rng, ["{cell}", "{cell}", " {cell} ", cell.upper_ascii()])
+  if cell.has(',') or rng.chance(0.2) { "\"{typed}\"" } else { typed }
+}
+
+// Returns a file with its columns in the given order, and the line that each row is on.
+fn write_sheet(edit rng: Rng, rows: [List<Text>], order: [Int]) -> (Text, List<Int>) {
+  ending = pick(edit rng, ["\n", "\r\n"])
+  var lines = List<Text>(), numbers = List<Int>()
+  for row in rows {
+    if rng.chance(0.1) { lines.push(pick(edit rng, ["", " ", ",,"])) }
+    lines.push(order.map(at => spell(edit rng, row[at])).join(","))
+    numbers.push(lines.size)
+  }
+
+  (pick(edit rng, ["", "\u{feff}"]) + lines.join(ending) + pick(edit rng, ["", ending]), numbers)
+}
+
+fn shuffled_columns(edit rng: Rng, count: Size) -> List<Int> {
+  var order = List.filled_by(count, at => Int(at))
+  rng.shuffle(edit order)
+  order
+}
+
+fn write_requirements(edit rng: Rng, student: Student) {
+  var rows: List<List<Text>> = [student.kinds + ["skill", "times", "within_days"]]
+  for need in student.needs {
+    rows.push(need.road + [need.skill, "{need.times}", "{need.window}"])
+  }
+
+  // The report lists conditions in this file's order, so only the other columns move.
+  var order = List.filled_by(student.kinds.size, at => Int(at))
+  for at in student.kinds.size..rows[0].size { order.insert(rng.below(order.size + 1), at) }
+  write_file("needs", write_sheet(edit rng, rows, order).0)
+}
+
+// Also notes the line that each record is on.
+fn write_lessons(edit rng: Rng, edit student: Student) {
+  var rows: List<List<Text>> = [student.kinds + ["date", "skill", "outcome"]]
+  for record in student.log {
+    rows.push(record.road + [date_of(record), record.skill, record.outcome])
+  }
+
+  order = shuffled_columns(edit rng, rows[0].size)
+  (text, numbers) = write_sheet(edit rng, rows, order)
+  write_file("log", text)
+  for at in 0..student.log.size { student.log[at].line = numbers[at + 1] }
+}
+
+// The model
+
+fn date_of(record: Record) -> Text {
+  "{today.plus_days(-record.age) else panic("that's in 2024")}"
+}
+
+fn is_named(cell: Str) -> Bool { cell != "" and cell != "any" }
+
+fn count_of(count: Int, noun: Str) -> Text { "{count} {noun}{if count == 1 { "" } else { "s" }}" }
+
+// Lists the conditions of a need that a road doesn't meet.
+fn Student.lacks(self, need: Need, road: [Text]) -> Text {
+  var lacking = List<Text>()
+  for at, cell in need.road {
+    if is_named(cell) and road.get(at) != cell { lacking.push("{@kinds[at]}: {cell}") }
+  }
+
+  lacking.join(", ")
+}
+
+fn Student.title(self, need: Need) -> Text {
+  if need.road.any(is_named) { @lacks(need, []) } else { "any conditions" }
+}
+
+// Walks through the calendar, keeping a tally that a failure wipes out.
+fn Student.days_shown(self, need: Need) -> Int {
+  var tally = 0
+  for age in reverse 0..=need.window {
+    that_day = @log.filter(record => record.age == age and record.skill == need.skill)
+    if that_day.any(record => record.outcome == "failed") { tally = 0 }
+    if that_day.all(record => record.outcome == "alone")
+        and that_day.any(record => @lacks(need, record.road) == "") {
+      tally += 1
+    }
+  }
+
+  tally
+}
+
+fn Student.remark(self, need: Need, record: Record) -> Text {
+  if record.outcome == "failed" { return "restarts the count" }
+  if record.outcome == "prompted" { return "had help" }
+  if @lacks(need, record.road) != "" { return "lacks {@lacks(need, record.road)}" }
+
+  same_skill = @log.filter(other => other.skill == need.skill)
+  failures = same_skill.filter(other => other.outcome == "failed" and other.age <= record.age)
+  if failures.min_by(failure => failure.age) is some(latest) {
+    return "undone by the failure on {date_of(latest)}"
+  }
+
+  that_day = same_skill.filter(other => other.age == record.age)
+  if that_day.any(other => other.outcome == "prompted") { return "also prompted that day" }
+  if that_day.any(other => other.line < record.line and @lacks(need, other.road) == "") {
+    return "that day already counts"
+  }
+
+  "counts"
+}
+
+fn Student.evidence(self, need: Need) -> Text {
+  days = @days_shown(need)
+  var text = "  {if days >= need.times { "Met" } else { "Not met" }} ({@title(need)}): "
+  text.add("shown on {count_of(days, "day")}, ")
+  text.add("needs {need.times} within {count_of(need.window, "day")}\n")
+
+  records = @log.filter(record => record.skill == need.skill)
+  if records.is_empty() { text.add("    no lessons recorded\n") }
+
+  expired = records.filter(record => record.age > need.window).map(record => "{record.line}")
+  if expired.size == 1 { text.add("    too old: line {expired[0]}\n") }
+  if expired.size > 1 { text.add("    too old: lines {expired.join(", ")}\n") }
+
+  var rows = List<List<Text>>()
+  for age in reverse 0..=need.window {
+    for record in records.filter(each => each.age == age) {
+      road = record.road.filter(is_named).join(", ")
+      rows.push([
+        "line {record.line}",
+        date_of(record),
+        road,
+        record.outcome,
+        @remark(need, record),
+      ])
+    }
+  }
+
+  for line in unicode.format_table(rows, []).lines() { text.add("    {line}\n") }
+  text
+}
+
+fn Student.expected(self) -> CommandResult {
+  required = @needs.filter(need => need.times > 0)
+  unmet = required.filter(need => @days_shown(need) < need.times)
+  var judged = List<Text>(), optional = List<Text>()
+  for need in required { judged.push_unique(need.skill) }
+  for need in @needs {
+    if not judged.has(need.skill) { optional.push_unique(need.skill) }
+  }
+
+  ready = judged.filter(skill => not unmet.any(need => need.skill == skill))
+  var stdout: Text = if unmet.is_empty() { "READY" } else { "NOT READY" }
+  stdout.add(" on {today}: {ready.size} of {count_of(judged.size, "skill")} ready\n\n")
+  if not ready.is_empty() { stdout.add("Ready: {ready.join(", ")}\n") }
+  if not unmet.is_empty() { stdout.add("Still to show alone:\n") }
+  for need in unmet {
+    days = count_of(need.times - @days_shown(need), "more day")
+    stdout.add("  {need.skill} ({@title(need)}) on {days}\n")
+  }
+
+  if not optional.is_empty() { stdout.add("Not required: {optional.join(", ")}\n") }
+  for skill in judged {
+    stdout.add("\n{skill}: {if ready.has(skill) { "READY" } else { "NEEDS PRACTICE" }}\n")
+    for need in required {
+      if need.skill == skill { stdout.add(@evidence(need)) }
+    }
+  }
+
+  CommandResult { exit_code: if unmet.is_empty() { 0 } else { 1 }, stdout }
+}
+
+test "the whole report and the exit code match the model" (seed: u64) with scenarios {
+  var rng = random.new(seed)
+  scenarios.run(main.main, autostart: false, () => {
+    // Even a quick run, which tries few seeds, sees many students.
+    for _ in 0..10 {
+      var student = draw_student(edit rng)
+      write_requirements(edit rng, student)
+      write_lessons(edit rng, edit student)
+      expect run_command("log needs --on {today}") == student.expected()
+    }
+  })
+}
+
+test "the students that are drawn reach every kind of line" {
+  var rng = random.new(1), reports = ""
+  for _ in 0..50 {
+    var student = draw_student(edit rng)
+    for at, edit record in student.log { record.line = at + 2 }
+    reports.add(student.expected().stdout)
+  }
+
+  phrases = [
+    "\nREADY on", "NOT READY on", "1 of 2 skills", "2 more days", "Not required", "slope: good",
+    "no lessons", "too old: lines", "restarts", "had help", "lacks", "undone", "also prompted",
+    "already counts", "alone  counts",
+  ]
+  expect phrases.filter(phrase => not reports.contains(phrase)) == []
+}
