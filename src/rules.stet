@@ -1,6 +1,6 @@
 // Decides which lessons count toward a requirement.
 import time { Date }
-import ./records { Lesson, Requirement }
+import ./records { Lesson, Outcome, Requirement }
 
 // Why a lesson in the required skill doesn't count.
 pub type Reason =
@@ -39,6 +39,36 @@ pub spec fn undoes(other: Lesson, success: Lesson) -> Bool {
     :alone => false
     :prompted => other.date == success.date
     :failed => other.date >= success.date
+  }
+}
+
+// What has to be so for the report to give a reason. `counted` is the lessons that do count.
+pub spec fn is_true_reason(
+  reason: Reason,
+  lesson: Lesson,
+  requirement: Requirement,
+  lessons: [Lesson],
+  counted: [Lesson],
+  today: Date,
+) -> Bool {
+  match reason {
+    :not_yet_happened => lesson.date > today
+    :expired => time.days_between(lesson.date, today) > requirement.within_days
+    :failed => lesson.outcome == :failed
+    :prompted => lesson.outcome == :prompted
+    :other_conditions => any condition in requirement.conditions {
+      not lesson.conditions.has(condition)
+    }
+    :not_after_failure(day) =>
+      lesson.date <= day and is_recorded(lessons, lesson.skill, :failed, day)
+    :prompted_that_day => is_recorded(lessons, lesson.skill, :prompted, lesson.date)
+    :day_already_counted => any cited in counted { cited.date == lesson.date }
+  }
+}
+
+pub spec fn is_recorded(lessons: [Lesson], skill: Text, outcome: Outcome, day: Date) -> Bool {
+  any lesson in lessons {
+    lesson.skill == skill and lesson.outcome == outcome and lesson.date == day
   }
 }
 
@@ -114,6 +144,18 @@ pub fn assess(requirement: Requirement, lessons: [Lesson], today: Date) -> Asses
   // As many lessons are cited as there are in the skill.
   claim result.counted.size + result.set_aside.size
     == lessons.count(lesson => lesson.skill == requirement.skill)
+
+  // They're those very lessons: none is left out, made up or cited twice.
+  claim every lesson: Lesson {
+    result.counted.count(cited => cited == lesson)
+        + result.set_aside.count(entry => entry.lesson == lesson)
+      == if lesson.skill == requirement.skill { lessons.count(given => given == lesson) } else { 0 }
+  }
+
+  // Each lesson that doesn't count comes with a reason that's true.
+  claim every entry in result.set_aside {
+    is_true_reason(entry.reason, entry.lesson, requirement, lessons, result.counted, today)
+  }
 
   setbacks = find_setbacks(lessons, requirement.skill)
   var counted = List<Lesson>(), set_aside = List<SetAside>(), counted_days = Set<Date>()
