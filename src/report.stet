@@ -5,25 +5,45 @@ import ./records { Condition, Lesson, Requirement }
 import ./rules { Assessment, Reason }
 import ./verdict { Verdict }
 
+// The claims use this in place of `is_met`, so that one slip can't change both.
+spec fn falls_short(assessment: Assessment) -> Bool {
+  assessment.counted.size < assessment.requirement.times
+}
+
 pub fn render(verdict: Verdict, not_required: [Text]) -> Text {
+  // Names come from the files, and mustn't be able to rewrite the screen.
+  report_lines(verdict, not_required)
+    .map(line => printf.replace_control_chars(line) + "\n")
+    .join("")
+}
+
+fn report_lines(verdict: Verdict, not_required: [Text]) -> List<Text> {
+  // The summary comes first, and every required skill has its section.
+  claim result
+    == summary(verdict)
+      + (if not_required.size > 0 { ["Not required: {not_required.join(", ")}"] } else { [] })
+      + verdict.skills().flat_map(skill => section(verdict, skill))
+
   var lines = summary(verdict)
   if not not_required.is_empty() { lines.push("Not required: {not_required.join(", ")}") }
 
-  for skill in verdict.skills() {
-    lines.push("")
-    lines.push("{skill}: {if verdict.is_ready_in(skill) { "READY" } else { "NEEDS PRACTICE" }}")
-    for assessment in verdict.assessments {
-      if assessment.requirement.skill == skill { lines.append(evidence(assessment)) }
-    }
-  }
-
-  // Names come from the files, and mustn't be able to rewrite the screen.
-  lines.map(line => printf.replace_control_chars(line) + "\n").join("")
+  lines + verdict.skills().flat_map(skill => section(verdict, skill))
 }
 
 fn summary(verdict: Verdict) -> List<Text> {
+  // It counts and names just the ready skills, and lists just the requirements that fall short.
+  spec earned = verdict.ready_skills()
+  spec short = verdict.assessments.filter(assessment => falls_short(assessment))
+  spec status = if short.size == 0 { "READY" } else { "NOT READY" }
+  spec total = verdict.skills().size.with_noun("skill")
+  claim result
+    == ["{status} on {verdict.today}: {earned.size} of {total} ready", ""]
+      + (if earned.size > 0 { ["Ready: {earned.join(", ")}"] } else { [] })
+      + (if short.size > 0 { ["Still to show alone:"] } else { [] })
+      + short.map(assessment => shortfall(assessment))
+
   skills = verdict.skills()
-  ready = skills.filter(skill => verdict.is_ready_in(skill))
+  ready = verdict.ready_skills()
   headline = if verdict.is_ready() { "READY" } else { "NOT READY" }
   var lines: List<Text> = [
     "{headline} on {verdict.today}: {ready.size} of {skills.size.with_noun("skill")} ready",
@@ -32,15 +52,31 @@ fn summary(verdict: Verdict) -> List<Text> {
   if not ready.is_empty() { lines.push("Ready: {ready.join(", ")}") }
   if not verdict.is_ready() { lines.push("Still to show alone:") }
 
-  for assessment in verdict.assessments {
-    if assessment.is_met() { continue }
+  lines + verdict.assessments.filter_map(assessment => {
+    if assessment.is_met() { none } else { shortfall(assessment) }
+  })
+}
 
-    requirement = assessment.requirement
-    days = (requirement.times - assessment.counted.size).with_noun("more day")
-    lines.push("  {requirement.skill} ({describe(requirement.conditions)}) on {days}")
-  }
+fn shortfall(assessment: Assessment) -> Text {
+  claim result.starts_with("  {assessment.requirement.skill} (")
 
-  lines
+  requirement = assessment.requirement
+  days = (requirement.times - assessment.counted.size).with_noun("more day")
+  "  {requirement.skill} ({describe(requirement.conditions)}) on {days}"
+}
+
+fn section(verdict: Verdict, skill: Str) -> List<Text> {
+  // A skill is READY just when none of its requirements falls short, and each has its evidence.
+  spec own = verdict.assessments.filter(assessment => assessment.requirement.skill == skill)
+  spec needs_practice = any assessment in own { falls_short(assessment) }
+  claim result
+    == ["", if needs_practice { "{skill}: NEEDS PRACTICE" } else { "{skill}: READY" }]
+      + own.flat_map(assessment => evidence(assessment))
+
+  status = if verdict.is_ready_in(skill) { "READY" } else { "NEEDS PRACTICE" }
+  heading: List<Text> = ["", "{skill}: {status}"]
+  assessments = verdict.assessments.filter(assessment => assessment.requirement.skill == skill)
+  heading + assessments.flat_map(assessment => evidence(assessment))
 }
 
 fn describe(conditions: [Condition]) -> Text {
@@ -52,6 +88,10 @@ fn describe(conditions: [Condition]) -> Text {
 data Citation { lesson: Lesson, remark: Text }
 
 fn evidence(assessment: Assessment) -> List<Text> {
+  // A requirement is labelled Met just when it has enough days.
+  spec label = if falls_short(assessment) { "  Not met (" } else { "  Met (" }
+  claim result.size > 0 and result[0].starts_with(label)
+
   requirement = assessment.requirement
   var citations = assessment.counted.map(lesson => Citation { lesson, remark: "counts" })
   var expired_lines = List<Text>()

@@ -19,6 +19,11 @@ pub fn judge(requirements: [Requirement], lessons: [Lesson], today: Date) -> Ver
 
 // Returns the required skills, in the order in which the instructor first named them.
 pub fn Verdict.skills(self) -> List<Text> {
+  claim result.all_distinct(skill => skill)
+  claim every skill: Text {
+    result.has(skill) == any assessment in @assessments { assessment.requirement.skill == skill }
+  }
+
   Set.of(@assessments.map(assessment => assessment.requirement.skill)).keys()
 }
 
@@ -30,6 +35,17 @@ pub fn Verdict.is_ready_in(self, skill: Str) -> Bool {
   @assessments
     .filter(assessment => assessment.requirement.skill == skill)
     .all(assessment => assessment.is_met())
+}
+
+pub fn Verdict.ready_skills(self) -> List<Text> {
+  // The claim on `is_ready_in` says that this takes all of a skill's requirements.
+  claim every skill: Text {
+    result.has(skill) == (@skills().has(skill) and @is_ready_in(skill))
+  }
+
+  claim result.all_distinct(skill => skill)
+
+  @skills().filter(skill => @is_ready_in(skill))
 }
 
 pub fn Verdict.is_ready(self) -> Bool {
