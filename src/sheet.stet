@@ -15,12 +15,23 @@ pub fn Row.cell(self, column: Str) -> Str {
 
 pub fn Row.problem(self, take message: Text) -> Problem { Problem { line: @line, message } }
 
-type Line { number: Size, text: Str }
+pub data Line { number: Size, text: Str }
 
-pub type Sheet { header_line: Size, headings: List<Text>, body: List<Line> }
+pub type Sheet {
+  pub readonly header_line: Size,
+  pub readonly headings: List<Text>,
+  pub readonly body: List<Line>,
+}
+  // No cell can hide behind another of the same name.
+  claim every at, heading in @headings { heading == "" or not @headings[..at].has(heading) }
 
 // Each line is parsed alone, so that a stray quote can't swallow the records that follow it.
 fn Line.cells(self) -> List<Text> {
+  claim succeeds == (csv.rows(@text, ',') succeeds)
+  claim if succeeds {
+    result == csv.rows(@text, ',').flat_map(row => row.map(cell => unicode.name_key(cell)))
+  }
+
   rows = csv.rows(@text, ',') catch e {
     fail Problem { line: @number, message: "{e.kind.message()}" }
   }
@@ -30,15 +41,42 @@ fn Line.cells(self) -> List<Text> {
 
 // A spreadsheet saves an empty row as nothing but commas, and may start with a byte-order mark.
 fn is_empty_row(line: Str) -> Bool {
+  claim result == every char in line.chars { char.is_space() or char == ',' or char == '\u{feff}' }
+
   line.chars.all(char => char.is_space() or char is ',' | '\u{feff}')
 }
 
-pub fn open(text: Str) -> Sheet {
-  var body = List<Line>()
-  for index, line in text.lines() {
-    if not is_empty_row(line) { body.push(Line { number: index + 1, text: line }) }
+fn filled_lines(text: Str) -> List<Line> {
+  // Each line that isn't empty is there once, in order, and under its own number.
+  spec lines = text.lines()
+  claim every line in result {
+    lines.get(line.number - 1) == line.text and not is_empty_row(line.text)
   }
 
+  claim every at, line in lines {
+    is_empty_row(line) or any kept in result { kept.number == at + 1 }
+  }
+
+  claim every at in 1..result.size { result[at - 1].number < result[at].number }
+
+  var filled = List<Line>()
+  for index, line in text.lines() {
+    invariant every kept in filled { kept.number <= index }
+
+    if not is_empty_row(line) { filled.push(Line { number: index + 1, text: line }) }
+  }
+
+  filled
+}
+
+pub fn open(text: Str) -> Sheet {
+  // The header is the first line that isn't empty, and the body is all the others.
+  spec filled = filled_lines(text)
+  claim if succeeds {
+    filled.size > 0 and result.headings == filled[0].cells() and result.body == filled[1..]
+  }
+
+  var body = filled_lines(text)
   if body.is_empty() {
     fail Unclear {
       problems: [Problem { line: 1, message: "expected a row that names the columns" }],
@@ -47,14 +85,28 @@ pub fn open(text: Str) -> Sheet {
 
   header = body.remove(0)
   headings = header.cells() catch problem { fail Unclear { problems: [problem] } }
-  sheet = Sheet { header_line: header.number, headings, body }
-  var seen = Set<Text>()
-  for column in sheet.columns() {
-    if seen.has(column) { fail sheet.unclear(["two columns are called \"{column}\""]) }
-    seen.add(column)
+  if repeated_name(headings) is some(column) {
+    fail Unclear {
+      problems: [Problem { line: header.number, message: "two columns are called \"{column}\"" }],
+    }
   }
 
-  sheet
+  Sheet { header_line: header.number, headings, body }
+}
+
+fn repeated_name(headings: [Text]) -> Text? {
+  claim (result is none)
+    == every at, heading in headings { heading == "" or not headings[..at].has(heading) }
+
+  var seen = Set<Text>()
+  for at, heading in headings {
+    invariant every name: Text { seen.has(name) == (name != "" and headings[..at].has(name)) }
+
+    if seen.has(heading) { return heading }
+    if not heading.is_empty() { seen.add(heading) }
+  }
+
+  none
 }
 
 pub fn Sheet.columns(self) -> List<Text> { @headings.filter(heading => not heading.is_empty()) }
@@ -71,7 +123,18 @@ pub fn Sheet.require_columns(self, required: [Text]) {
   }
 }
 
-fn Sheet.row(self, line: Line) -> Row {
+pub fn Sheet.row(self, line: Line) -> Row {
+  // Every cell is kept, under the heading that's above it, or else the row is refused.
+  claim succeeds
+    == (line.cells() returns cells
+      and cells.size == @headings.size
+      and every at, heading in @headings { heading != "" or cells[at] == "" })
+  claim if succeeds {
+    result.line == line.number and every at, heading in @headings {
+      heading == "" or result.cells.get(heading) == line.cells().get(at)
+    }
+  }
+
   cells = line.cells()
   var row = Row { line: line.number, cells: Map() }
   if cells.size != @headings.size {
@@ -92,9 +155,30 @@ fn Sheet.row(self, line: Line) -> Row {
 // Returns a value for every row, or else fails with a problem for each row that has one.
 pub fn Sheet.read_rows<T: Owned>(self, read_row: fn(Row) -> T fails Problem) -> List<T> {
   claim if succeeds { result.size == @body.size }
+  claim if succeeds {
+    every at, line in @body {
+      @row(line) returns row and read_row(row) returns value and identical(value, result[at])
+    }
+  }
+
+  claim if fails {
+    any line in @body {
+      @row(line) fails or (@row(line) returns row and read_row(row) fails)
+    }
+  }
 
   var values = List<T>(), problems = List<Problem>()
-  for line in @body {
+  for done, line in @body {
+    invariant if problems.is_empty() {
+      values.size == done and every at in 0..done {
+        @row(@body[at]) returns row and read_row(row) returns value and identical(value, values[at])
+      }
+    }
+
+    invariant problems.is_empty() or any earlier in @body[..done] {
+      @row(earlier) fails or (@row(earlier) returns row and read_row(row) fails)
+    }
+
     value = read_row(@row(line)) catch problem {
       problems.push(problem)
       continue
