@@ -123,7 +123,7 @@ pub fn Sheet.require_columns(self, required: [Text]) {
   }
 }
 
-pub fn Sheet.row(self, line: Line) -> Row {
+fn Sheet.row(self, line: Line) -> Row {
   // Every cell is kept, under the heading that's above it, or else the row is refused.
   claim succeeds
     == (line.cells() returns cells
@@ -152,12 +152,24 @@ pub fn Sheet.row(self, line: Line) -> Row {
   row
 }
 
+// Claims call these two in place of code that may fail or panic. Where one gives a value, a proof
+// knows that the call returned, and can use that code's own claims.
+pub fn Sheet.row_on(self, line: Line) -> Row? {
+  @row(line) catch _ { none }
+}
+
+fn attempt<T: Owned>(row: Row, read_row: fn(Row) -> T fails Problem) -> T? {
+  read_row(row) catch _ { none }
+}
+
 // Returns a value for every row, or else fails with a problem for each row that has one.
 pub fn Sheet.read_rows<T: Owned>(self, read_row: fn(Row) -> T fails Problem) -> List<T> {
   claim if succeeds { result.size == @body.size }
   claim if succeeds {
     every at, line in @body {
-      @row(line) returns row and read_row(row) returns value and identical(value, result[at])
+      @row_on(line) is some(row)
+        and attempt(row, read_row) is some(value)
+        and identical(value, result[at])
     }
   }
 
@@ -171,7 +183,9 @@ pub fn Sheet.read_rows<T: Owned>(self, read_row: fn(Row) -> T fails Problem) -> 
   for done, line in @body {
     invariant if problems.is_empty() {
       values.size == done and every at in 0..done {
-        @row(@body[at]) returns row and read_row(row) returns value and identical(value, values[at])
+        @row_on(@body[at]) is some(row)
+          and attempt(row, read_row) is some(value)
+          and identical(value, values[at])
       }
     }
 

@@ -20,9 +20,69 @@ pub fn Syllabus.not_required(self) -> List<Text> {
 
 type Entry = required(Requirement) | not_required(skill: Text)
 
+// The row names just these conditions: one for each kind whose cell isn't blank or "any".
+pub spec fn names_conditions(row: Row, kinds: [Text], conditions: [Condition]) -> Bool {
+  every condition: Condition {
+    conditions.has(condition)
+      == (kinds.has(condition.kind)
+        and row.cells.get(condition.kind) == condition.value
+        and condition.value != ""
+        and condition.value != "any")
+  }
+}
+
+pub spec fn number_in(row: Row, column: Str) -> Int? { row.cells.get(column)?.parse_digits(10) }
+
+// The requirement is just what the row says.
+pub spec fn states(row: Row, kinds: [Text], requirement: Requirement) -> Bool {
+  row.cells.get("skill") == requirement.skill
+    and number_in(row, "times") == requirement.times
+    and number_in(row, "within_days") == requirement.within_days
+    and names_conditions(row, kinds, requirement.conditions)
+}
+
 pub fn read(text: Str) -> Syllabus {
   // With nothing required, any student would be ready.
   claim if succeeds { result.requirements.size > 0 }
+
+  // Every other named column is a kind of condition, however many there are.
+  claim if succeeds {
+    every column: Text {
+      result.condition_kinds.has(column)
+        == (sheet.open(text).headings.has(column)
+          and column != ""
+          and column != "skill"
+          and column != "times"
+          and column != "within_days")
+    }
+  }
+
+  // Every row is a requirement unless it says 0 times, and there are no others.
+  claim if succeeds {
+    sheet.open(text) returns file and every line in file.body {
+      file.row_on(line) is some(row)
+        and (number_in(row, "times") == 0 or any requirement in result.requirements {
+          states(row, result.condition_kinds, requirement)
+        })
+    }
+  }
+
+  claim if succeeds {
+    sheet.open(text) returns file and every requirement in result.requirements {
+      any line in file.body {
+        file.row_on(line) is some(row) and states(row, result.condition_kinds, requirement)
+      }
+    }
+  }
+
+  // A lesson may name just the skills that some row does.
+  claim if succeeds {
+    sheet.open(text) returns file and every skill: Text {
+      result.skills.has(skill) == any line in file.body {
+        file.row_on(line) is some(row) and row.cells.get("skill") == skill
+      }
+    }
+  }
 
   file = sheet.open(text)
   file.require_columns(fixed_columns)
@@ -31,8 +91,40 @@ pub fn read(text: Str) -> Syllabus {
     fail file.unclear(["a road condition can't be called \"{kind}\""])
   }
 
+  entries = file.read_rows(row => read_entry(row, condition_kinds))
+  prove every at, line in file.body {
+    file.row_on(line) is some(row) and is_entry_for(row, condition_kinds, entries[at])
+  }
+
+  (requirements, skills) = gather(entries)
+  if requirements.is_empty() { fail file.unclear(["no skill is required"]) }
+
+  Syllabus { requirements, skills, condition_kinds }
+}
+
+spec fn skill_of(entry: Entry) -> Text {
+  match entry {
+    :required(requirement) => requirement.skill
+    :not_required(skill) => skill
+  }
+}
+
+// Returns the requirements, and all the skills that are named.
+fn gather(entries: [Entry]) -> (List<Requirement>, Set<Text>) {
+  claim every entry in entries {
+    if entry is :required(requirement) { result.0.has(requirement) }
+  }
+
+  claim every requirement in result.0 {
+    any entry in entries { entry is :required(same) and same == requirement }
+  }
+
+  claim every skill: Text {
+    result.1.has(skill) == any entry in entries { skill_of(entry) == skill }
+  }
+
   var requirements = List<Requirement>(), skills = Set<Text>()
-  for entry in file.read_rows(row => read_entry(row, condition_kinds)) {
+  for entry in entries {
     match entry {
       :not_required(skill) => skills.add(skill)
       :required(requirement) => {
@@ -42,12 +134,19 @@ pub fn read(text: Str) -> Syllabus {
     }
   }
 
-  if requirements.is_empty() { fail file.unclear(["no skill is required"]) }
+  (requirements, skills)
+}
 
-  Syllabus { requirements, skills, condition_kinds }
+spec fn is_entry_for(row: Row, kinds: [Text], entry: Entry) -> Bool {
+  match entry {
+    :required(requirement) => states(row, kinds, requirement)
+    :not_required(skill) => row.cells.get("skill") == skill and number_in(row, "times") == 0
+  }
 }
 
 fn read_entry(row: Row, condition_kinds: [Text]) -> Entry {
+  claim if succeeds { is_entry_for(row, condition_kinds, result) }
+
   skill = row.cell("skill")
   if skill.is_empty() { fail row.problem("the skill is blank") }
 
@@ -77,6 +176,8 @@ fn read_count(row: Row, column: Str) -> Size {
 // A cell is one value, and is never split into words. So "no rain" and "daylight/dark" can't pass
 // for "rain" and "dark". A cell that's blank or says "any" names no condition.
 pub fn read_conditions(row: Row, kinds: [Text]) -> List<Condition> {
+  claim names_conditions(row, kinds, result)
+
   kinds
     .map(kind => Condition { kind, value: row.cell(kind) })
     .filter(condition => not condition.value.is_empty() and condition.value != "any")
