@@ -3,12 +3,51 @@
 import time { Date }
 import ./records { Lesson, Outcome }
 import ./sheet { Row }
-import ./syllabus { Syllabus, read_conditions }
+import ./syllabus { Syllabus, names_conditions, read_conditions }
 
 const fixed_columns: List<Text> = ["date", "skill", "outcome"]
 
+// The lesson is just what the row says.
+pub spec fn records(row: Row, kinds: [Text], lesson: Lesson) -> Bool {
+  lesson.line == row.line
+    and row.cells.get("date") is some(date)
+    and Date.parse(date) == lesson.date
+    and row.cells.get("skill") == lesson.skill
+    and row.cells.get("outcome") == match lesson.outcome {
+      :alone => "alone"
+      :prompted => "prompted"
+      :failed => "failed"
+    }
+    and names_conditions(row, kinds, lesson.conditions)
+}
+
 // No lesson may be dated after `last_day`.
 pub fn read(text: Str, course: Syllabus, last_day: Date) -> List<Lesson> {
+  // No column is missing, and none goes unread.
+  claim if succeeds {
+    sheet.open(text) returns file and every column: Text {
+      column == ""
+        or file.headings.has(column)
+          == (column == "date"
+            or column == "skill"
+            or column == "outcome"
+            or course.condition_kinds.has(column))
+    }
+  }
+
+  // Each row is one lesson, and there are no others.
+  claim if succeeds {
+    sheet.open(text) returns file
+      and result.size == file.body.size
+      and every at, line in file.body {
+        file.row_on(line) is some(row) and records(row, course.condition_kinds, result[at])
+      }
+  }
+
+  claim if succeeds {
+    every lesson in result { course.skills.has(lesson.skill) and lesson.date <= last_day }
+  }
+
   file = sheet.open(text)
   expected = fixed_columns + course.condition_kinds
   file.require_columns(expected)
@@ -27,11 +66,22 @@ pub fn read(text: Str, course: Syllabus, last_day: Date) -> List<Lesson> {
 }
 
 fn read_lesson(row: Row, course: Syllabus, last_day: Date) -> Lesson {
+  claim if succeeds { records(row, course.condition_kinds, result) }
   claim if succeeds {
     (result.outcome == :alone) == (row.cell("outcome") == "alone")
   }
 
   claim if succeeds { course.skills.has(result.skill) and result.date <= last_day }
+
+  // A row is only refused if it's unclear.
+  claim every lesson: Lesson {
+    if records(row, course.condition_kinds, lesson)
+        and lesson.skill != ""
+        and course.skills.has(lesson.skill)
+        and lesson.date <= last_day {
+      succeeds
+    }
+  }
 
   date = Date.parse(row.cell("date")) else fail row.problem(
     "the date should be a real day written YYYY-MM-DD, not \"{row.cell("date")}\""
