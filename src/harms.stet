@@ -1,7 +1,37 @@
 // What must never happen to a student's standing when the records change, or time goes by.
 import time { Date }
-import ./records { Lesson, Requirement }
+import ./logbook
+import ./records { Condition, Lesson, Requirement }
 import ./rules { assess, demonstrates }
+import ./sheet { Row }
+import ./syllabus
+
+// In terms of the files' own cells: a row only counts if it says "alone", and repeats every
+// condition that the requirement's row asks for.
+pub proof fn only_matching_rows_count(
+  need: Row,
+  drive: Row,
+  kinds: [Text],
+  requirement: Requirement,
+  lesson: Lesson,
+  lessons: [Lesson],
+  today: Date,
+) {
+  require syllabus.states(need, kinds, requirement), logbook.records(drive, kinds, lesson)
+  require assess(requirement, lessons, today).counted.has(lesson)
+
+  claim drive.cells.get("outcome") == "alone"
+    and drive.cells.get("skill") == need.cells.get("skill")
+  claim every kind in kinds {
+    if need.cells.get(kind) is some(wanted) and wanted != "" and wanted != "any" {
+      drive.cells.get(kind) == wanted
+    }
+  } by {
+    prove if need.cells.get(kind) is some(wanted) and wanted != "" and wanted != "any" {
+      lesson.conditions.has(Condition { kind, value: wanted })
+    }
+  }
+}
 
 // Adding prompted successes and failures, in any number and order, never raises a count.
 pub proof fn help_never_adds(
