@@ -41,12 +41,51 @@ fn read_file<T: Owned>(file: cli.File, parse: fn(Str) -> T fails Unclear) -> T {
 }
 
 fn local_date() -> Date {
+  // No zone stands in for one that isn't known.
+  claim if succeeds { zone.local returned _ }
+
   local = zone.local(system.time_zone()) catch e { fail Refusal { messages: ["{e}"] } }
   local.to_local(Clock.now()).date
 }
 
 // Prints the report, and returns whether the student is ready.
 fn run(options: Options) -> Bool {
+  // Each reader gets all of its own file, and no lesson may be later than today or the day judged.
+  claim before syllabus.read(text) {
+    any io.read_text(path, _) returned contents {
+      path == options.requirements.path() and text == contents
+    }
+  }
+
+  claim before logbook.read(text, course, last_day) {
+    (any io.read_text(path, _) returned contents {
+      path == options.lessons.path() and text == contents
+    })
+      and last syllabus.read returned given
+      and identical(course, given)
+      and last local_date returned today
+      and last_day <= today
+      and last_day <= (options.on else today)
+  }
+
+  // All that was read is judged, on the day that was asked for.
+  claim before verdict.judge(requirements, lessons, day) {
+    last syllabus.read returned course
+      and requirements == course.requirements
+      and last logbook.read returned recorded
+      and lessons == recorded
+      and last local_date returned today
+      and day == (options.on else today)
+  }
+
+  // The answer, and all that's printed, come from that verdict.
+  claim if succeeds {
+    last verdict.judge returned judged
+      and last syllabus.read returned course
+      and result == judged.is_ready()
+      and io.printed() == report.render(judged, course.not_required())
+  }
+
   today = local_date()
   day = options.on else today
   course = read_file(options.requirements, text => syllabus.read(text))
@@ -64,6 +103,11 @@ fn complain(message: Str) {
 }
 
 fn main() -> u8 {
+  // `--help` also exits with 0, and doesn't call `run`.
+  claim if result == 0 { run returned true or run never called }
+  claim if run returned true { result == 0 }
+  claim if run returned false { result == 1 }
+
   options = cli.read<Options>("readiness") catch e { return cli.report(e) }
   is_ready = run(options) catch e {
     match e {
