@@ -103,8 +103,8 @@ fn complain(message: Str) {
 }
 
 fn main() -> u8 {
-  // `--help` also exits with 0, and doesn't call `run`.
-  claim if result == 0 { run returned true or run never called }
+  // Apart from `--help`, only a ready student gives 0.
+  claim if result == 0 { run returned true or cli.report returned 0 }
   claim if run returned true { result == 0 }
   claim if run returned false { result == 1 }
 

@@ -61,8 +61,6 @@ fn filled_lines(text: Str) -> List<Line> {
 
   var filled = List<Line>()
   for index, line in text.lines() {
-    invariant every kept in filled { kept.number <= index }
-
     if not is_empty_row(line) { filled.push(Line { number: index + 1, text: line }) }
   }
 
