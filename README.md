@@ -78,14 +78,49 @@ A mistake that still reads as a valid record, such as last year's date on a fail
 detected.
 
 ## What's proved, and what's tested
-Proved, for any lessons and requirements once they've been read:
+The proofs hold for files of any size, with any number of columns. They cover the runs that finish,
+and not one that panics or runs out of memory.
+
+**Reading.** If the files are accepted, it's proved that:
+- Every line that isn't empty is read, and each cell is taken under its own heading (src/sheet.stet).
+- Each row of the requirements is a requirement unless it says 0 times, and there are no others. It
+  has that row's skill, numbers and conditions, from every condition column (src/syllabus.stet).
+- Each row of the lessons is one lesson, with that row's line number, date, skill, outcome and
+  conditions. None has an unknown skill or too late a date, and no column is missing or unknown
+  (src/logbook.stet).
+
+These proofs take Stet's libraries as they are, for splitting a line into cells, ignoring case and
+spaces, and reading dates and numbers.
+
+**Judging.** It's proved that:
 - The days that count are exactly those that the first three rules above allow, each counted once
   (src/rules.stet).
+- For each requirement, every lesson in its skill is either counted or set aside, just once, and the
+  reason for setting it aside is true (src/rules.stet). Which is given, when several are true, is
+  only tested.
 - A skill, and the student, is judged ready exactly when each of its requirements has enough such
   days (src/verdict.stet).
-- No count is ever raised by adding prompted or failed records, by entering a record again, even
-  with another outcome, or by waiting without a new lesson (src/harms.stet).
+- A row only counts if it says `alone` and has every condition that the requirement's row names. No
+  count is ever raised by adding prompted or failed records, by entering a record again, even with
+  another outcome, or by waiting without a new lesson (src/harms.stet).
 
-Reading the files, refusing unclear records, finding today's date, the reasons given for lessons that
-don't count, the printed report and the exit codes are only tested. The tests include a comparison of
-the printed verdicts with a separate model of the rules, on generated lessons.
+**Reporting.** It's proved that:
+- The headline, the count of ready skills, the "Ready:" line and each READY, NEEDS PRACTICE, Met and
+  Not met agree with those verdicts. "Still to show alone" has a line for just the requirements that
+  aren't met, each naming its skill (src/report.stet). That's proved of the report's lines. Joining
+  them and replacing control characters is only tested.
+- The command judges all that it read from the two files, on the day that was asked for, and prints
+  just that report. It then exits with 0 if the student is ready and 1 if not. Apart from `--help`,
+  nothing else exits with 0 (src/main.stet).
+
+**Only tested:**
+- How the lessons and their reasons are printed, the days and conditions that are printed for a
+  requirement, and the "Not required" list.
+- That a valid file is accepted as a whole, the refusals that aren't named above, and their messages.
+- Finding today's date and refusing an unknown time zone, and the exit codes 2 and 3.
+
+One test compares the whole report and the exit code with a separate model of the rules, on generated
+files of varied layouts (src/whole_report.tests).
+
+**Checked at run time:** that a cell is only looked up in a column that exists, and the usual guards
+on indexes and arithmetic. A bug there would stop the command with no verdict.
