@@ -92,6 +92,14 @@ test "no record may be later than today or the day that's judged" with scenarios
   })
 }
 
+test "a failure that's dated a century or more ago is refused" with scenarios {
+  date = each("0024-03-10", "0202-03-10", "1924-03-10", "1899-12-30")
+  with_tool("UTC", () => {
+    write_file("log", "{header}2024-03-09,merging,dark,alone\n{date},merging,dark,failed")
+    expect run_command("log needs") == refused(["log: line 3: the date {date} is too long ago"])
+  })
+}
+
 test "unclear records are all listed, and no verdict is given" with scenarios {
   with_tool("UTC", () => {
     write_file("log", "{header}2024-03-01,merging,dark,alone\n2024-03-02,merging,dark,\n2024-03-03")
