@@ -48,6 +48,11 @@ pub fn read(text: Str, course: Syllabus, last_day: Date) -> List<Lesson> {
     every lesson in result { course.skills.has(lesson.skill) and lesson.date <= last_day }
   }
 
+  // Only one century is accepted for any day, so a date in the wrong one can't pass for an old one.
+  claim if succeeds {
+    every lesson in result { last_day.year - 99 <= lesson.date.year <= last_day.year }
+  }
+
   file = sheet.open(text)
   expected = fixed_columns + course.condition_kinds
   file.require_columns(expected)

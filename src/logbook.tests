@@ -59,3 +59,12 @@ test "an unclear outcome is refused" {
   expect problems_in_row("2024-03-01,merging,dark,{outcome}")
     == ["2: the outcome should be alone, prompted or failed, not \"{outcome}\""]
 }
+
+test "a date is accepted in just one century, the latest that it could be in" (outcome: Outcome) {
+  year_in_century = each(0, 24, 25, 99)
+  accepted = List.filled_by(100, century => century * 100 + year_in_century).filter(year => {
+    problems_in_row("{year.zero_pad(4)}-03-01,merging,dark,{outcome.name}").is_empty()
+  })
+
+  expect accepted == [year_in_century + if year_in_century <= 24 { 2000 } else { 1900 }]
+}
