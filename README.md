@@ -71,7 +71,8 @@ date,skill,light,weather,outcome
 - A requirement counts each day once, and not at all if that skill was also prompted that day.
 - A failure, in any conditions, restarts all of that skill's counts from the next day.
 - An unclear record stops the report, and the lines to correct are listed. That covers a bad or
-  future date, an unknown skill, outcome or column, and a row with the wrong number of cells.
+  future date, a year that's 100 or more years ago, an unknown skill, outcome or column, and a row
+  with the wrong number of cells.
 - A condition has to match as a whole, so a blank, `drak` or `daylight/dark` doesn't count as `dark`.
 
 A mistake that still reads as a valid record, such as last year's date on a failure, can't be
@@ -86,8 +87,8 @@ and not one that panics or runs out of memory.
 - Each row of the requirements is a requirement unless it says 0 times, and there are no others. It
   has that row's skill, numbers and conditions, from every condition column (src/syllabus.stet).
 - Each row of the lessons is one lesson, with that row's line number, date, skill, outcome and
-  conditions. None has an unknown skill or too late a date, and no column is missing or unknown
-  (src/logbook.stet).
+  conditions. None has an unknown skill, or a date that's too late or a century old, and no column
+  is missing or unknown (src/logbook.stet).
 
 These proofs take Stet's libraries as they are, for splitting a line into cells, ignoring case and
 spaces, and reading dates and numbers.

@@ -21,7 +21,7 @@ pub spec fn records(row: Row, kinds: [Text], lesson: Lesson) -> Bool {
     and names_conditions(row, kinds, lesson.conditions)
 }
 
-// No lesson may be dated after `last_day`.
+// No lesson may be dated after `last_day`, or a century or more before its year.
 pub fn read(text: Str, course: Syllabus, last_day: Date) -> List<Lesson> {
   // No column is missing, and none goes unread.
   claim if succeeds {
@@ -77,13 +77,15 @@ fn read_lesson(row: Row, course: Syllabus, last_day: Date) -> Lesson {
   }
 
   claim if succeeds { course.skills.has(result.skill) and result.date <= last_day }
+  claim if succeeds { result.date.year >= last_day.year - 99 }
 
   // A row is only refused if it's unclear.
   claim every lesson: Lesson {
     if records(row, course.condition_kinds, lesson)
         and lesson.skill != ""
         and course.skills.has(lesson.skill)
-        and lesson.date <= last_day {
+        and lesson.date <= last_day
+        and lesson.date.year >= last_day.year - 99 {
       succeeds
     }
   }
@@ -92,6 +94,10 @@ fn read_lesson(row: Row, course: Syllabus, last_day: Date) -> Lesson {
     "the date should be a real day written YYYY-MM-DD, not \"{row.cell("date")}\""
   )
   if date > last_day { fail row.problem("the date {date} is after {last_day}") }
+
+  // No learner's lessons go back so far. This is a slip such as 0025, and may hide a recent
+  // failure.
+  if last_day.year - date.year >= 100 { fail row.problem("the date {date} is too long ago") }
 
   skill = row.cell("skill")
   if skill.is_empty() { fail row.problem("the skill is blank") }
