@@ -15,6 +15,10 @@ test "a spreadsheet's export is read, and rows keep their line numbers" {
     == [(3, "hill start"), (5, "x, y")]
 }
 
+test "spaces around a quoted cell don't matter" {
+  expect read_column_a("b, a\n1, \"x, y\"\n\"2\" ,\t\"z\" ") == [(2, "x, y"), (3, "z")]
+}
+
 test "a bad header is refused" {
   expect problems_in(each("", "\u{feff}", "\n,\n")) == ["1: expected a row that names the columns"]
   expect problems_in("\na,A") == [`2: two columns are called "a"`]
