@@ -48,9 +48,15 @@ fn draw_student(edit rng: Rng) -> Student {
 
 // Writing the files
 
+fn pad(edit rng: Rng, text: Str) -> Text {
+  spaces: List<Text> = ["", "", "", " ", "  ", "\t"]
+  "{pick(edit rng, spaces)}{text}{pick(edit rng, spaces)}"
+}
+
 fn spell(edit rng: Rng, cell: Str) -> Text {
-  typed = pick(edit rng, ["{cell}", "{cell}", " {cell} ", cell.upper_ascii()])
-  if cell.has(',') or rng.chance(0.2) { "\"{typed}\"" } else { typed }
+  cased = pick(edit rng, ["{cell}", "{cell}", cell.upper_ascii()])
+  typed = pad(edit rng, cased)
+  if cell.has(',') or rng.chance(0.2) { pad(edit rng, "\"{typed}\"") } else { typed }
 }
 
 // Returns a file with its columns in the given order, and the line that each row is on.
