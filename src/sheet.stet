@@ -25,14 +25,19 @@ pub type Sheet {
   // No cell can hide behind another of the same name.
   claim every at, heading in @headings { heading == "" or not @headings[..at].has(heading) }
 
+// Strict CSV allows no space outside a cell's quotes, but people type one after a comma.
+fn csv_rows(text: Str) -> List<List<Text>> {
+  csv.rows(csv.repair(text, ',', csv.Leniency { trim_around_quotes: true }), ',')
+}
+
 // Each line is parsed alone, so that a stray quote can't swallow the records that follow it.
 fn Line.cells(self) -> List<Text> {
-  claim succeeds == (csv.rows(@text, ',') succeeds)
+  claim succeeds == (csv_rows(@text) succeeds)
   claim if succeeds {
-    result == csv.rows(@text, ',').flat_map(row => row.map(cell => unicode.name_key(cell)))
+    result == csv_rows(@text).flat_map(row => row.map(cell => unicode.name_key(cell)))
   }
 
-  rows = csv.rows(@text, ',') catch e {
+  rows = csv_rows(@text) catch e {
     fail Problem { line: @number, message: "{e.kind.message()}" }
   }
 

@@ -19,6 +19,11 @@ test "spaces around a quoted cell don't matter" {
   expect read_column_a("b, a\n1, \"x, y\"\n\"2\" ,\t\"z\" ") == [(2, "x, y"), (3, "z")]
 }
 
+test "a misplaced quote is refused, with or without spaces beside it" {
+  row = each(`1, "x`, `1, x"`, `1, "x" y`, `1, "x" "y"`, `1, x "y"`)
+  expect problems_in("b,a\n{row}").size == 1
+}
+
 test "a bad header is refused" {
   expect problems_in(each("", "\u{feff}", "\n,\n")) == ["1: expected a row that names the columns"]
   expect problems_in("\na,A") == [`2: two columns are called "a"`]
