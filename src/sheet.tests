@@ -24,6 +24,10 @@ test "a misplaced quote is refused, with or without spaces beside it" {
   expect problems_in("b,a\n{row}").size == 1
 }
 
+test "a blank row is skipped in an export that quotes every cell" {
+  expect read_column_a("\"\",\"\"\n\"b\",\"a\"\n\"\",\"\"\n\"1\",\"x\"\n") == [(4, "x")]
+}
+
 test "a bad header is refused" {
   expect problems_in(each("", "\u{feff}", "\n,\n")) == ["1: expected a row that names the columns"]
   expect problems_in("\na,A") == [`2: two columns are called "a"`]
