@@ -59,12 +59,16 @@ fn spell(edit rng: Rng, cell: Str) -> Text {
   if cell.has(',') or rng.chance(0.2) { pad(edit rng, "\"{typed}\"") } else { typed }
 }
 
+fn blank_row(edit rng: Rng) -> Text {
+  List.filled_by(rng.below(6), _ => spell(edit rng, "")).join(",")
+}
+
 // Returns a file with its columns in the given order, and the line that each row is on.
 fn write_sheet(edit rng: Rng, rows: [List<Text>], order: [Int]) -> (Text, List<Int>) {
   ending = pick(edit rng, ["\n", "\r\n"])
   var lines = List<Text>(), numbers = List<Int>()
   for row in rows {
-    if rng.chance(0.1) { lines.push(pick(edit rng, ["", " ", ",,"])) }
+    if rng.chance(0.1) { lines.push(blank_row(edit rng)) }
     lines.push(order.map(at => spell(edit rng, row[at])).join(","))
     numbers.push(lines.size)
   }
