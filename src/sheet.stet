@@ -44,11 +44,24 @@ fn Line.cells(self) -> List<Text> {
   rows.flat_map(row => row.map(cell => unicode.name_key(cell)))
 }
 
-// A spreadsheet saves an empty row as nothing but commas, and may start with a byte-order mark.
+// A spreadsheet saves an empty row as nothing but commas, or as "","" if it quotes every cell, and
+// may start with a byte-order mark.
 fn is_empty_row(line: Str) -> Bool {
-  claim result == every char in line.chars { char.is_space() or char == ',' or char == '\u{feff}' }
+  claim if every char in line.chars { char.is_space() or char == ',' or char == '\u{feff}' } {
+    result
+  }
 
-  line.chars.all(char => char.is_space() or char is ',' | '\u{feff}')
+  // A line that says anything is never taken for an empty one.
+  claim if result {
+    every char in line.chars {
+      char.is_space() or char == ',' or char == '"' or char == '\u{feff}'
+    }
+  }
+
+  if line.chars.all(char => char.is_space() or char is ',' | '\u{feff}') { return true }
+
+  line.chars.all(char => char.is_space() or char is ',' | '"' | '\u{feff}')
+    and line.split(',').all(cell => cell.count("\"") is 0 | 2)
 }
 
 fn filled_lines(text: Str) -> List<Line> {

@@ -28,6 +28,11 @@ test "a blank row is skipped in an export that quotes every cell" {
   expect read_column_a("\"\",\"\"\n\"b\",\"a\"\n\"\",\"\"\n\"1\",\"x\"\n") == [(4, "x")]
 }
 
+test "a row isn't blank if its quotes hold something, or aren't closed" {
+  expect read_column_a("a\n\",\"\n\"\"\"\"") == [(2, ","), (3, "\"")]
+  expect problems_in("a\n\"") == ["2: a quote isn't closed"]
+}
+
 test "a bad header is refused" {
   expect problems_in(each("", "\u{feff}", "\n,\n")) == ["1: expected a row that names the columns"]
   expect problems_in("\na,A") == [`2: two columns are called "a"`]
