@@ -7,7 +7,16 @@
 - **Can a skill be shown twice in one day?** Records have no time, so a second attempt looks just
   like a duplicate. For now a requirement counts each day once, and a day on which the skill also
   needed a prompt doesn't count. Two successes on one day in different conditions are taken as two
-  real drives, and each can serve the requirement that it fits.
+  real drives, and each can serve the requirement that it fits. So a daylight merge that's entered
+  again as `dark` can make a student ready, against rule 4. Refusing such pairs would stop that, but
+  would also refuse a real lesson that runs from daylight into darkness.
+- **Should the report point out old failures?** A recent failure that's typed with last year's date
+  expires, and can leave a student ready, against rule 5. For now it's cited only as `too old: line 3`.
+  Printing each old failure's date would let you spot the slip, but make the report longer.
+- **Should a condition have to come from a list?** For now any text is accepted, and it's ignored
+  where a requirement says `any`. So a record that says `alone` counts even if its weather is `???` or
+  `with a hint`, or if both files have a `help` column and it says `yes`. Refusing those would take a
+  list of the allowed values, which you'd have to keep.
 - **Should one unclear record stop the whole report?** For now it does, since the record might be a
   failure, and leaving it out would flatter the student.
 
@@ -27,4 +36,5 @@
 - Requirements are refused if they require nothing, or ask for more times than the window has days.
 - A condition column can't be called `date` or `outcome`, and a column with no name has to be empty.
 - Problems are listed for one file at a time, requirements first, and one for each row.
-- Names are printed in lower case. Expired lessons are cited by line number alone.
+- Names are printed as they're compared: in lower case, with `ß` as `ss` and `ς` as `σ`.
+- Expired lessons are cited by line number alone.

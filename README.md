@@ -75,15 +75,17 @@ date,skill,light,weather,outcome
   with the wrong number of cells.
 - A condition has to match as a whole, so a blank, `drak` or `daylight/dark` doesn't count as `dark`.
 
-A mistake that still reads as a valid record, such as last year's date on a failure, can't be
-detected.
+A mistake that still reads as a valid record can't be detected, and may make a student look ready.
+Examples are last year's date on a failure, a success that's entered again with another date or other
+conditions, and a hint that's noted anywhere but in the outcome.
 
 ## What's proved, and what's tested
 The proofs hold for files of any size, with any number of columns. They cover the runs that finish,
 and not one that panics or runs out of memory.
 
 **Reading.** If the files are accepted, it's proved that:
-- Every line that isn't empty is read, and each cell is taken under its own heading (src/sheet.stet).
+- Every line with more than spaces, commas and quotes is read, and each cell is taken under its own
+  heading (src/sheet.stet).
 - Each row of the requirements is a requirement unless it says 0 times, and there are no others. It
   has that row's skill, numbers and conditions, from every condition column (src/syllabus.stet).
 - Each row of the lessons is one lesson, with that row's line number, date, skill, outcome and
@@ -102,8 +104,9 @@ spaces, and reading dates and numbers.
 - A skill, and the student, is judged ready exactly when each of its requirements has enough such
   days (src/verdict.stet).
 - A row only counts if it says `alone` and has every condition that the requirement's row names. No
-  count is ever raised by adding prompted or failed records, by entering a record again, even with
-  another outcome, or by waiting without a new lesson (src/harms.stet).
+  count is ever raised by adding prompted or failed records, or by waiting without a new lesson. Nor
+  is it raised by entering a record again with the same date, skill and conditions, whatever the
+  outcome (src/harms.stet).
 
 **Reporting.** It's proved that:
 - The headline, the count of ready skills, the "Ready:" line and each READY, NEEDS PRACTICE, Met and
