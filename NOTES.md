@@ -1,34 +1,24 @@
 # Notes
 
 ## Open questions
-- **Should a failure in one set of conditions count against the others?** For now it does. A failure
-  restarts every count for its skill, so a student who failed a merge in daylight yesterday isn't
-  called ready to merge in the dark. It also means that a failure in snow undoes dry-road successes.
-- **Can a skill be shown twice in one day?** Records have no time, so a second attempt looks just
-  like a duplicate. For now a requirement counts each day once, and a day on which the skill also
-  needed a prompt doesn't count. Two successes on one day in different conditions are taken as two
-  real drives, and each can serve the requirement that it fits. So a daylight merge that's entered
-  again as `dark` can make a student ready, against rule 4. Refusing such pairs would stop that, but
-  would also refuse a real lesson that runs from daylight into darkness.
-- **Should the report point out old failures?** A recent failure that's typed with last year's date
-  expires, and can leave a student ready, against rule 5. For now it's cited only as `too old: line 3`.
-  Printing each old failure's date would let you spot the slip, but make the report longer.
-- **Should a condition have to come from a list?** For now any text is accepted, and it's ignored
-  where a requirement says `any`. So a record that says `alone` counts even if its weather is `???` or
-  `with a hint`, or if both files have a `help` column and it says `yes`. Refusing those would take a
-  list of the allowed values, which you'd have to keep.
-- **Should one unclear record stop the whole report?** For now it does, since the record might be a
-  failure, and leaving it out would flatter the student.
+None.
 
 ## Rules that must always hold
 1. A success that took a hint or any other help never counts, however often it happens.
 2. A demonstration that's older than I allow never counts.
 3. Work in other conditions never stands in for the conditions that I require.
-4. A duplicated record never makes a student look better prepared.
-5. An unclear record never makes a student look better prepared.
-6. After a failure, only later successes count for that skill.
+4. A duplicated record never makes a student look better prepared. A duplicate is a record with the
+   same date, skill and conditions as another.
+5. An unclear record never makes a student look better prepared. One such record stops the whole
+   report, and a year that's 100 or more years back is unclear.
+6. After a failure, in any conditions, only later successes count for any of that skill's
+   requirements.
 7. A student is called ready exactly when every requirement is met, and each verdict cites the
    lessons behind it.
+8. A requirement counts each day once, and not at all if that skill was also prompted that day.
+9. Under each requirement, every failure in its skill is shown with its date, however old it is.
+10. Under each requirement, every lesson in its skill is cited exactly once, either by a row or by
+    its number.
 
 ## Other rules
 - Today is the date in the machine's time zone. An unknown zone is refused, even with `--on`.
@@ -37,4 +27,13 @@
 - A condition column can't be called `date` or `outcome`, and a column with no name has to be empty.
 - Problems are listed for one file at a time, requirements first, and one for each row.
 - Names are printed as they're compared: in lower case, with `ß` as `ss` and `ς` as `σ`.
-- Expired lessons are cited by line number alone.
+- Two successes on one day in different conditions are two real drives, and each serves the
+  requirements that it fits.
+- Conditions are free text, with no list of allowed values. Only the outcome says whether there was
+  help.
+- A failure that's outside a requirement's own window gets a row there with the remark `too old`,
+  whatever its conditions and whether or not the requirement is met. Entered twice, it gets two.
+- Old `alone` and `prompted` lessons are cited by line number alone, in a `too old:` list above the
+  rows. The list is left out when it would be empty.
+- A requirement's rows are one table, sorted by date and then by line.
+- `no lessons recorded` is printed only for a skill that has none, recent or old.
