@@ -35,6 +35,10 @@ merging: NEEDS PRACTICE
     line 10  2025-11-24  dark, dry       alone     that day already counts
 ```
 
+Under each requirement, every lesson in its skill is cited once. Old `alone` and `prompted` lessons
+are listed by line number. A failure always gets a full row, with the remark `too old` if it's outside
+that requirement's window.
+
 Without `--on`, it judges today. Give a planned test day to see whether the evidence lasts until
 then. It exits with 0 for ready, 1 for not ready, 2 for files or options that it can't use, and 3 if
 the report couldn't be written.
@@ -70,6 +74,7 @@ date,skill,light,weather,outcome
 - A success counts if it was `alone`, in the required conditions, and at most `within_days` days ago.
 - A requirement counts each day once, and not at all if that skill was also prompted that day.
 - A failure, in any conditions, restarts all of that skill's counts from the next day.
+- Two successes on one day in different conditions each serve the requirements that they fit.
 - An unclear record stops the report, and the lines to correct are listed. That covers a bad or
   future date, a year that's 100 or more years ago, an unknown skill, outcome or column, and a row
   with the wrong number of cells.
@@ -77,7 +82,20 @@ date,skill,light,weather,outcome
 
 A mistake that still reads as a valid record can't be detected, and may make a student look ready.
 Examples are last year's date on a failure, a success that's entered again with another date or other
-conditions, and a hint that's noted anywhere but in the outcome.
+conditions, and a hint that's noted anywhere but in the outcome. Conditions are free text, so an
+`alone` lesson can count even if its weather is `???` or `with a hint`.
+
+Since a wrong year can't be detected, old failures are printed with their dates so that you can check
+them. Here a failure on 4 January 2026 was entered as 2025, and the student is still called ready:
+
+```text
+merging: READY
+  Met (light: dark): shown on 2 days, needs 2 within 60 days
+    too old: line 2
+    line 5  2025-01-04  dark  failed  too old
+    line 3  2025-12-10  dark  alone   counts
+    line 4  2025-12-17  dark  alone   counts
+```
 
 ## What's proved, and what's tested
 The proofs hold for files of any size, with any number of columns. They cover the runs that finish,

@@ -96,7 +96,8 @@ fn evidence(assessment: Assessment) -> List<Text> {
   var citations = assessment.counted.map(lesson => Citation { lesson, remark: "counts" })
   var expired_lines = List<Text>()
   for entry in assessment.set_aside {
-    if entry.reason is :expired {
+    // An old failure may be a recent one with the wrong year, so it keeps its row and its date.
+    if entry.reason is :expired and entry.lesson.outcome != :failed {
       expired_lines.push("{entry.lesson.line}")
     } else {
       citations.push(Citation {
@@ -115,7 +116,7 @@ fn evidence(assessment: Assessment) -> List<Text> {
     "  {status} ({describe(requirement.conditions)}): {tally} within {window}",
   ]
 
-  // Old records pile up, so they share one line.
+  // Old successes pile up, so they share one line.
   if not expired_lines.is_empty() {
     noun = if expired_lines.size == 1 { "line" } else { "lines" }
     lines.push("    too old: {noun} {expired_lines.join(", ")}")

@@ -31,14 +31,15 @@ test "each lesson is cited in date order, with why it does or doesn't count" {
 
     merging: NEEDS PRACTICE
       Not met (light: dark, weather: rain): shown on 1 day, needs 3 within 30 days
-        too old: lines 9, 10
-        line 8  2024-03-05  dark, rain      alone     undone by the failure on 2024-03-06
-        line 7  2024-03-06  daylight, dry   failed    restarts the count
-        line 5  2024-03-07  dark, rain      alone     also prompted that day
-        line 6  2024-03-07  dark, rain      prompted  had help
-        line 4  2024-03-08  daylight, rain  alone     lacks light: dark
-        line 2  2024-03-09  dark, rain      alone     counts
-        line 3  2024-03-09  dark, rain      alone     that day already counts
+        too old: line 9
+        line 10  2023-03-06  dark, rain      failed    too old
+        line 8   2024-03-05  dark, rain      alone     undone by the failure on 2024-03-06
+        line 7   2024-03-06  daylight, dry   failed    restarts the count
+        line 5   2024-03-07  dark, rain      alone     also prompted that day
+        line 6   2024-03-07  dark, rain      prompted  had help
+        line 4   2024-03-08  daylight, rain  alone     lacks light: dark
+        line 2   2024-03-09  dark, rain      alone     counts
+        line 3   2024-03-09  dark, rain      alone     that day already counts
 
     parking: NEEDS PRACTICE
       Not met (any conditions): shown on 0 days, needs 1 within 1 day

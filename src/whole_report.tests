@@ -9,6 +9,7 @@ import ./main
 const skills: List<Text> = ["merging", "parking", "hill start"]
 const kinds: List<Text> = ["weather", "road", "light", "traffic", "speed", "slope"]
 const today = Date { year: 2024, month: 3, day: 2 }
+const days_logged = 8
 
 // `road` has a cell for each condition column. There are few values, so that they often match.
 data Need { skill: Text, road: List<Text>, times: Int, window: Int }
@@ -34,7 +35,7 @@ fn draw_student(edit rng: Rng) -> Student {
     // A lesson is mostly in the conditions of some requirement, and often misses by just one.
     aim = needs[rng.below(needs.size)]
     log.push(Record {
-      age: rng.below(8),
+      age: rng.below(days_logged),
       skill: aim.skill,
       road: aim.road.map(cell => {
         if rng.chance(0.8) { cell } else { pick(edit rng, ["", "good", "poor", "good, or not"]) }
@@ -147,6 +148,7 @@ fn Student.days_shown(self, need: Need) -> Int {
 }
 
 fn Student.remark(self, need: Need, record: Record) -> Text {
+  if record.age > need.window { return "too old" }
   if record.outcome == "failed" { return "restarts the count" }
   if record.outcome == "prompted" { return "had help" }
   if @lacks(need, record.road) != "" { return "lacks {@lacks(need, record.road)}" }
@@ -175,13 +177,14 @@ fn Student.evidence(self, need: Need) -> Text {
   records = @log.filter(record => record.skill == need.skill)
   if records.is_empty() { text.add("    no lessons recorded\n") }
 
-  expired = records.filter(record => record.age > need.window).map(record => "{record.line}")
+  in_full = records.filter(record => record.age <= need.window or record.outcome == "failed")
+  expired = records.filter(record => not in_full.has(record)).map(record => "{record.line}")
   if expired.size == 1 { text.add("    too old: line {expired[0]}\n") }
   if expired.size > 1 { text.add("    too old: lines {expired.join(", ")}\n") }
 
   var rows = List<List<Text>>()
-  for age in reverse 0..=need.window {
-    for record in records.filter(each => each.age == age) {
+  for age in reverse 0..days_logged {
+    for record in in_full.filter(each => each.age == age) {
       road = record.road.filter(is_named).join(", ")
       rows.push([
         "line {record.line}",
@@ -251,7 +254,7 @@ test "the students that are drawn reach every kind of line" {
   phrases = [
     "\nREADY on", "NOT READY on", "1 of 2 skills", "2 more days", "Not required", "slope: good",
     "no lessons", "too old: lines", "restarts", "had help", "lacks", "undone", "also prompted",
-    "already counts", "alone  counts",
+    "already counts", "alone  counts", "failed  too old",
   ]
   expect phrases.filter(phrase => not reports.contains(phrase)) == []
 }

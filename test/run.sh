@@ -37,3 +37,13 @@ echo 2020-03-03,merging,dark,faild >> lessons.csv
 expect_exit 2 lessons.csv needs.csv --on 2020-03-10
 expect_text err 'line 200003: the outcome should be'
 [ ! -s out ]
+
+# However many old failures there are, each has its own row, and only the success is just listed.
+{
+  echo date,skill,light,outcome
+  echo 2019-03-01,merging,dark,alone
+  yes 2019-03-02,merging,dusk,failed | head -n 200000
+} > lessons.csv
+expect_exit 1 lessons.csv needs.csv --on 2020-03-10
+grep -qx '    too old: line 2' out
+[ "$(grep -c '  2019-03-02  dusk  failed  too old$' out)" = 200000 ]
