@@ -131,13 +131,19 @@ spaces, and reading dates and numbers.
   Not met agree with those verdicts. "Still to show alone" has a line for just the requirements that
   aren't met, each naming its skill (src/report.stet). That's proved of the report's lines. Joining
   them and replacing control characters is only tested.
+- Under each requirement, every lesson in its skill is given either a row or a place in the "too old"
+  list, exactly once. Only a lesson that's outside the window goes in the list, and never a failure.
+  A row's cells have its lesson's line number and date, and say whether it failed (src/report.stet).
+  Turning the rows and the list into lines of text is only tested.
 - The command judges all that it read from the two files, on the day that was asked for, and prints
   just that report. It then exits with 0 if the student is ready and 1 if not. Apart from `--help`,
   nothing else exits with 0 (src/main.stet).
 
 **Only tested:**
-- How the lessons and their reasons are printed, the days and conditions that are printed for a
-  requirement, and the "Not required" list.
+- The order and layout of the rows and the "too old" list, the rest of each row's cells, and that
+  every old success goes in that list.
+- The days and conditions that are printed for a requirement, "no lessons recorded", and the "Not
+  required" list.
 - That a valid file is accepted as a whole, the refusals that aren't named above, and their messages.
 - Finding today's date and refusing an unknown time zone, and the exit codes 2 and 3.
 

@@ -1,5 +1,6 @@
 // Puts a verdict into words: a summary, and then the lessons behind each skill's part of it.
 import printf
+import time { Date }
 import unicode
 import ./records { Condition, Lesson, Requirement }
 import ./rules { Assessment, Reason }
@@ -87,48 +88,103 @@ fn describe(conditions: [Condition]) -> Text {
 
 data Citation { lesson: Lesson, remark: Text }
 
+// How one requirement's lessons are cited: by a full row, or by line number alone.
+data Citations { rows: List<Citation>, by_number: List<Lesson> }
+
+fn cite(assessment: Assessment) -> Citations {
+  claim every lesson: Lesson {
+    result.rows.count(row => row.lesson == lesson)
+        + result.by_number.count(listed => listed == lesson)
+      == assessment.counted.count(cited => cited == lesson)
+        + assessment.set_aside.count(entry => entry.lesson == lesson)
+  }
+
+  claim every lesson in result.by_number {
+    lesson.outcome != :failed
+      and any entry in assessment.set_aside { entry.lesson == lesson and entry.reason == :expired }
+  }
+
+  var rows = assessment.counted.map(lesson => Citation { lesson, remark: "counts" })
+  var by_number = List<Lesson>()
+  for entry in assessment.set_aside {
+    // An old failure may be a recent one with the wrong year, so it keeps its row and its date.
+    if entry.reason is :expired and entry.lesson.outcome != :failed {
+      by_number.push(entry.lesson)
+    } else {
+      rows.push(Citation {
+        lesson: entry.lesson,
+        remark: explain(entry.reason, entry.lesson, assessment.requirement),
+      })
+    }
+  }
+
+  rows.sort_by(row => (row.lesson.date, row.lesson.line))
+  Citations { rows, by_number }
+}
+
+// No lesson can hide under a requirement, and above all no failure.
+pub proof fn nothing_is_hidden(requirement: Requirement, lessons: [Lesson], today: Date) {
+  spec cited = cite(rules.assess(requirement, lessons, today))
+
+  // Each lesson in the skill is cited exactly once, and no other is.
+  claim every lesson: Lesson {
+    cited.rows.count(row => row.lesson == lesson)
+        + cited.by_number.count(listed => listed == lesson)
+      == if lesson.skill == requirement.skill { lessons.count(given => given == lesson) } else { 0 }
+  }
+
+  // Each failure has a row, whatever its age and conditions.
+  claim every lesson in lessons {
+    if lesson.skill == requirement.skill and lesson.outcome == :failed {
+      any row in cited.rows { row.lesson == lesson }
+    }
+  }
+
+  // Only a lesson that's outside this requirement's own window goes without one.
+  claim every lesson in cited.by_number {
+    time.days_between(lesson.date, today) > requirement.within_days
+  }
+}
+
 fn evidence(assessment: Assessment) -> List<Text> {
   // A requirement is labelled Met just when it has enough days.
   spec label = if falls_short(assessment) { "  Not met (" } else { "  Met (" }
   claim result.size > 0 and result[0].starts_with(label)
 
+  // Its citations follow, and nothing else does.
+  claim result[1..] == citation_lines(cite(assessment))
+
   requirement = assessment.requirement
-  var citations = assessment.counted.map(lesson => Citation { lesson, remark: "counts" })
-  var expired_lines = List<Text>()
-  for entry in assessment.set_aside {
-    // An old failure may be a recent one with the wrong year, so it keeps its row and its date.
-    if entry.reason is :expired and entry.lesson.outcome != :failed {
-      expired_lines.push("{entry.lesson.line}")
-    } else {
-      citations.push(Citation {
-        lesson: entry.lesson,
-        remark: explain(entry.reason, entry.lesson, requirement),
-      })
-    }
-  }
-
-  citations.sort_by(citation => (citation.lesson.date, citation.lesson.line))
-
   status = if assessment.is_met() { "Met" } else { "Not met" }
   tally = "shown on {assessment.counted.size.with_noun("day")}, needs {requirement.times}"
   window = requirement.within_days.with_noun("day")
-  var lines: List<Text> = [
-    "  {status} ({describe(requirement.conditions)}): {tally} within {window}",
-  ]
+  heading: List<Text> = ["  {status} ({describe(requirement.conditions)}): {tally} within {window}"]
+
+  heading + citation_lines(cite(assessment))
+}
+
+fn citation_lines(cited: Citations) -> List<Text> {
+  var lines = List<Text>()
 
   // Old successes pile up, so they share one line.
-  if not expired_lines.is_empty() {
-    noun = if expired_lines.size == 1 { "line" } else { "lines" }
-    lines.push("    too old: {noun} {expired_lines.join(", ")}")
+  if not cited.by_number.is_empty() {
+    noun = if cited.by_number.size == 1 { "line" } else { "lines" }
+    lines.push("    too old: {noun} {cited.by_number.map(lesson => "{lesson.line}").join(", ")}")
   }
 
-  for line in unicode.format_table(citations.map(cells), []).lines() { lines.push("    {line}") }
-  if lines.size == 1 { lines.push("    no lessons recorded") }
+  for line in unicode.format_table(cited.rows.map(cells), []).lines() { lines.push("    {line}") }
+  if lines.is_empty() { lines.push("    no lessons recorded") }
 
   lines
 }
 
 fn cells(citation: Citation) -> List<Text> {
+  // A row gives its own lesson's line and date, and says whether it failed.
+  claim result.size == 5
+    and result[0] == "line {citation.lesson.line}"
+    and result[1] == "{citation.lesson.date}"
+    and (result[3] == "failed") == (citation.lesson.outcome == :failed)
+
   lesson = citation.lesson
   conditions = lesson.conditions.map(condition => condition.value).join(", ")
   ["line {lesson.line}", "{lesson.date}", conditions, lesson.outcome.name, citation.remark]
