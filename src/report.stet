@@ -89,7 +89,7 @@ fn describe(conditions: [Condition]) -> Text {
 data Citation { lesson: Lesson, remark: Text }
 
 // How one requirement's lessons are cited: by a full row, or by line number alone.
-data Citations { rows: List<Citation>, by_number: List<Lesson> }
+data Citations { rows: List<Citation>, by_number: List<read Lesson> }
 
 fn cite(assessment: Assessment) -> Citations {
   claim every lesson: Lesson {
@@ -105,7 +105,7 @@ fn cite(assessment: Assessment) -> Citations {
   }
 
   var rows = assessment.counted.map(lesson => Citation { lesson, remark: "counts" })
-  var by_number = List<Lesson>()
+  var by_number = List<read Lesson>()
   for entry in assessment.set_aside {
     // An old failure may be a recent one with the wrong year, so it keeps its row and its date.
     if entry.reason is :expired and entry.lesson.outcome != :failed {
