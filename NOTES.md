@@ -19,6 +19,11 @@ None.
 9. Under each requirement, every failure in its skill is shown with its date, however old it is.
 10. Under each requirement, every lesson in its skill is cited exactly once, either by a row or by
     its number.
+11. The plan can be relied on. Successes alone, in the required conditions, on any N of the usable
+    days meet that requirement on the test day, and fewer lesson days never do. It says `lasts`
+    exactly when no more are needed.
+12. A planned lesson is never evidence. Apart from the plan, the report and the exit code are just
+    what they'd be without `--test`.
 
 ## Other rules
 - Today is the date in the machine's time zone. An unknown zone is refused, even with `--on`.
@@ -37,3 +42,7 @@ None.
   rows. The list is left out when it would be empty.
 - A requirement's rows are one table, sorted by date and then by line.
 - `no lessons recorded` is printed only for a skill that has none, recent or old.
+- `--test` and `--days` are checked before either file is read, and one fault is named at a time.
+- If `--test` or `--days` is given twice, the last one is used, as with `--on`.
+- The search for the next possible test stops at 9999-12-31, if that's less than 365 days away.
+- In the plan, as in the summary, a count of 1,000 or more days is printed with commas.
