@@ -1,0 +1,45 @@
+// Reads the options that ask for a plan: the day of the test, and the student's lesson days.
+import time { Date }
+import unicode
+
+pub const max_days_ahead = 365
+
+pub type Weekday = mon | tue | wed | thu | fri | sat | sun
+
+pub data Booking { test_day: Date, weekdays: List<Weekday> }
+
+// The failure for an option that can't be used. The message starts with the option's name.
+pub data BadOption { message: Text }
+
+// Returns none if no plan was asked for.
+pub fn read(test_day: Date?, days: Text?, today: Date) -> Booking? {
+  date = test_day else {
+    if days is not none {
+      fail BadOption { message: "--days needs a test date to plan for" }
+    }
+
+    return none
+  }
+
+  if date < today {
+    fail BadOption { message: "--test {date} is before {today}" }
+  }
+
+  if time.days_between(today, date) > max_days_ahead {
+    fail BadOption { message: "--test {date} is more than {max_days_ahead} days after {today}" }
+  }
+
+  names = days else return Booking { test_day: date, weekdays: Weekday.all }
+  Booking { test_day: date, weekdays: names.split(',').map(name => read_weekday(name)) }
+}
+
+fn read_weekday(name: Str) -> Weekday {
+  Weekday.from_name(unicode.name_key(name)) else fail BadOption {
+    message: "--days should name mon, tue, wed, thu, fri, sat or sun, not \"{name}\"",
+  }
+}
+
+// Returns the student's lesson days from `first` to `last`, in order.
+pub fn Booking.lesson_days(self, first: Date, last: Date) -> List<Date> {
+  first.through(last).filter(day => @weekdays.has(Weekday.all[day.weekday() - 1]))
+}
