@@ -1,11 +1,13 @@
-// readiness LESSONS REQUIREMENTS [--on DATE]
+// readiness LESSONS REQUIREMENTS [--on DATE] [--test DATE [--days DAYS]]
 import cli
 import io
 import printf
 import system
 import time { Date }
 import zone
+import ./booking
 import ./logbook
+import ./plan
 import ./report
 import ./sheet { Unclear }
 import ./syllabus
@@ -17,15 +19,26 @@ import ./verdict
 // failed). REQUIREMENTS has skill, times and within_days. Any other column is a road condition,
 // such as light or weather, and has to be in both files.
 //
-// Exits with 0 if the student is ready, 1 if not, and 2 if the files can't be used.
+// --test adds a plan for a test that's booked up to 365 days after the day judged. It says how long
+// each requirement stays met, how many more days it needs by the test, and which lesson days can
+// supply them. If there are too few, it gives the next possible test date. A planned lesson is
+// never evidence, so the plan changes neither the verdict nor the exit code.
+//
+// Exits with 0 if the student is ready, 1 if not, and 2 if the files or options can't be used.
 data Options {
   lessons: cli.File,       // one student's lesson records
   requirements: cli.File,  // what has to be shown, how often and how recently
   on: Date?,               // the day to judge, as YYYY-MM-DD (default: today)
+  test: Date?,             // plan the lessons up to a test on this day, as YYYY-MM-DD
+  days: Text?,             // weekly lesson days for the plan, such as mon,thu (default: mon to sun)
 }
 
 Options is cli.Cli {
-  lessons as "LESSONS", requirements as "REQUIREMENTS", on as "--on DATE"
+  lessons as "LESSONS",
+  requirements as "REQUIREMENTS",
+  on as "--on DATE",
+  test as "--test DATE",
+  days as "--days DAYS"
 }
 
 // The failure for input that no verdict can be given on.
@@ -78,23 +91,33 @@ fn run(options: Options) -> Bool {
       and day == (options.on else today)
   }
 
-  // The answer, and all that's printed, come from that verdict.
+  // The answer, and all that's printed, come from that verdict. A booking only adds its plan.
   claim if succeeds {
     last verdict.judge returned judged
       and last syllabus.read returned course
+      and last booking.read returned booked
       and result == judged.is_ready()
-      and io.printed() == report.render(judged, course.not_required())
+      and io.printed() == report.render(
+        judged,
+        course.not_required(),
+        booked.map(given => plan.make(judged, given)),
+      )
   }
 
   today = local_date()
   day = options.on else today
+  booked = booking.read(options.test, options.days, day) catch e {
+    fail Refusal { messages: [e.message] }
+  }
+
   course = read_file(options.requirements, text => syllabus.read(text))
 
   // Looking ahead to a test day mustn't let in a lesson that hasn't happened yet.
   lessons = read_file(options.lessons, text => logbook.read(text, course, min(day, today)))
 
   outcome = verdict.judge(course.requirements, lessons, day)
-  io.write_stdout(report.render(outcome, course.not_required()))
+  planned = booked.map(given => plan.make(outcome, given))
+  io.write_stdout(report.render(outcome, course.not_required(), planned))
   outcome.is_ready()
 }
 

@@ -58,6 +58,39 @@ test "--on shows whether the evidence lasts until a test day" with scenarios {
   })
 }
 
+test "without --on, the plan starts from the local date" with scenarios {
+  with_tool("JST-9", () => {
+    expect run_command("log needs --test 2024-03-10")
+      == refused(["--test 2024-03-10 is before 2024-03-11"])
+    expect run_command("log needs --test 2024-04-10").stdout
+      .contains("show alone on 1 of 31 lesson days from 2024-03-11 to 2024-04-10\n")
+  })
+}
+
+test "a wrong --test or --days is refused by name" with scenarios {
+  (options, name) = each(
+    ("--test 2024-04-31", "--test"),
+    ("--test soon --days mon", "--test"),
+    ("--on 2024-03-20 --test 2024-03-19", "--test"),
+    ("--days mon", "--days"),
+    ("--test 2024-04-01 --days=", "--days"),
+  )
+  with_tool("UTC", () => {
+    ended = run_command("log needs {options}")
+    expect ended.exit_code == 2
+      and ended.stdout == ""
+      and ended.stderr.starts_with("readiness: {name} ")
+  })
+}
+
+test "a lesson between today and the test is still refused" with scenarios {
+  with_tool("UTC", () => {
+    write_file("log", "{header}2024-03-11,merging,dark,alone")
+    expect run_command("log needs --test 2024-03-20")
+      == refused(["log: line 2: the date 2024-03-11 is after 2024-03-10"])
+  })
+}
+
 test "today is the local date" with scenarios {
   with_tool("JST-9", () => {
     expect run_command("log needs").stdout.starts_with("READY on 2024-03-11")

@@ -1,7 +1,10 @@
-// Puts a verdict into words: a summary, and then the lessons behind each skill's part of it.
+// Puts a verdict into words: a summary, any plan, and then the lessons behind each skill's verdict.
 import printf
 import time { Date }
 import unicode
+import ./booking
+import ./outlook { Outlook, Prospect }
+import ./plan { Plan }
 import ./records { Condition, Lesson, Requirement }
 import ./rules { Assessment, Reason }
 import ./verdict { Verdict }
@@ -11,22 +14,24 @@ spec fn falls_short(assessment: Assessment) -> Bool {
   assessment.counted.size < assessment.requirement.times
 }
 
-pub fn render(verdict: Verdict, not_required: [Text]) -> Text {
+pub fn render(verdict: Verdict, not_required: [Text], planned: Plan? = none) -> Text {
   // Names come from the files, and mustn't be able to rewrite the screen.
-  report_lines(verdict, not_required)
+  report_lines(verdict, not_required, planned)
     .map(line => printf.replace_control_chars(line) + "\n")
     .join("")
 }
 
-fn report_lines(verdict: Verdict, not_required: [Text]) -> List<Text> {
-  // The summary comes first, and every required skill has its section.
+fn report_lines(verdict: Verdict, not_required: [Text], planned: Plan?) -> List<Text> {
+  // The summary comes first, and every required skill has its section. A plan only adds lines.
   claim result
     == summary(verdict)
       + (if not_required.size > 0 { ["Not required: {not_required.join(", ")}"] } else { [] })
+      + (if planned is some(given) { plan_lines(given) } else { [] })
       + verdict.skills().flat_map(skill => section(verdict, skill))
 
   var lines = summary(verdict)
   if not not_required.is_empty() { lines.push("Not required: {not_required.join(", ")}") }
+  if planned is some(given) { lines.append(plan_lines(given)) }
 
   lines + verdict.skills().flat_map(skill => section(verdict, skill))
 }
@@ -64,6 +69,47 @@ fn shortfall(assessment: Assessment) -> Text {
   requirement = assessment.requirement
   days = (requirement.times - assessment.counted.size).with_noun("more day")
   "  {requirement.skill} ({describe(requirement.conditions)}) on {days}"
+}
+
+table headline_for(prospect: Prospect) -> Str {
+  :lasts         => "EVIDENCE LASTS"
+  :needs_lessons => "NEEDS LESSONS"
+  :out_of_reach  => "OUT OF REACH"
+}
+
+fn plan_lines(planned: Plan) -> List<Text> {
+  var lines: List<Text> = ["", "Test on {planned.test_day}: {headline_for(planned.prospect())}"]
+  lines.append(planned.outlooks.map(each => outlook_line(each)))
+  if planned.ready_until() is some(day) { lines.push("Ready until {day} without more lessons") }
+  if planned.prospect() is :out_of_reach {
+    lines.push(match planned.next_test {
+      some(day) => "Next possible test: {day}"
+      none => "Next possible test: none within {booking.max_days_ahead} days"
+    })
+  }
+
+  lines
+}
+
+fn outlook_line(ahead: Outlook) -> Text {
+  requirement = ahead.requirement
+  status: Text = if ahead.met_until is some(day) { "met until {day}" } else { "not met" }
+  "  {requirement.skill} ({describe(requirement.conditions)}): {status}; {advice(ahead)}"
+}
+
+fn advice(ahead: Outlook) -> Text {
+  usable = ahead.usable
+  match ahead.prospect() {
+    :lasts => "lasts"
+    :needs_lessons => {
+      span = "from {usable[0]} to {usable[usable.size - 1]}"
+      "show alone on {ahead.missing} of {usable.size.with_noun("lesson day")} {span}"
+    }
+    :out_of_reach => {
+      needed = ahead.missing.with_noun("more day")
+      "needs {needed} but has {usable.size.with_noun("usable lesson day")}"
+    }
+  }
 }
 
 fn section(verdict: Verdict, skill: Str) -> List<Text> {
