@@ -10,11 +10,15 @@ const skills: List<Text> = ["merging", "parking", "hill start"]
 const kinds: List<Text> = ["weather", "road", "light", "traffic", "speed", "slope"]
 const today = Date { year: 2024, month: 3, day: 2 }
 const days_logged = 8
+const week_from_today: List<Text> = ["sat", "sun", "mon", "tue", "wed", "thu", "fri"]
 
 // `road` has a cell for each condition column. There are few values, so that they often match.
 data Need { skill: Text, road: List<Text>, times: Int, window: Int }
 data Record { line: Int = 0, age: Int, skill: Text, road: List<Text>, outcome: Text }
 data Student { kinds: List<Text>, needs: List<Need>, log: List<Record> }
+
+// The test is `ahead` days after today. With no `days`, that option is left out.
+data Booked { ahead: Int, days: List<Text> }
 
 fn pick(edit rng: Rng, choices: [Text]) -> Text { choices[rng.below(choices.size)] }
 
@@ -45,6 +49,13 @@ fn draw_student(edit rng: Rng) -> Student {
   }
 
   Student { kinds: copy kinds[..columns], needs, log }
+}
+
+fn draw_booking(edit rng: Rng) -> Booked {
+  Booked {
+    ahead: if rng.chance(0.7) { rng.below(5) } else { rng.below(20) },
+    days: List.filled_by(rng.below(5), _ => pick(edit rng, week_from_today)),
+  }
 }
 
 // Writing the files
@@ -110,9 +121,9 @@ fn write_lessons(edit rng: Rng, edit student: Student) {
 
 // The model
 
-fn date_of(record: Record) -> Text {
-  "{today.plus_days(-record.age) else panic("that's in 2024")}"
-}
+fn date_in(days: Int) -> Text { "{today.plus_days(days) else panic("that's in 2024")}" }
+
+fn date_of(record: Record) -> Text { date_in(-record.age) }
 
 fn is_named(cell: Str) -> Bool { cell != "" and cell != "any" }
 
@@ -132,10 +143,11 @@ fn Student.title(self, need: Need) -> Text {
   if need.road.any(is_named) { @lacks(need, []) } else { "any conditions" }
 }
 
-// Walks through the calendar, keeping a tally that a failure wipes out.
-fn Student.days_shown(self, need: Need) -> Int {
+// Walks through the calendar up to `ahead` days after today, keeping a tally that a failure wipes
+// out.
+fn Student.days_shown(self, need: Need, ahead: Int = 0) -> Int {
   var tally = 0
-  for age in reverse 0..=need.window {
+  for age in reverse -ahead..=need.window - ahead {
     that_day = @log.filter(record => record.age == age and record.skill == need.skill)
     if that_day.any(record => record.outcome == "failed") { tally = 0 }
     if that_day.all(record => record.outcome == "alone")
@@ -200,7 +212,74 @@ fn Student.evidence(self, need: Need) -> Text {
   text
 }
 
-fn Student.expected(self) -> CommandResult {
+// Returns the last day on which a need is met, in days after today, or -1 if it isn't met today.
+fn Student.met_until(self, need: Need) -> Int {
+  var last = -1
+  while @days_shown(need, last + 1) >= need.times { last += 1 }
+  last
+}
+
+// Tries a success on each lesson day, to see whether it adds to the count on the test day.
+fn Student.usable(self, need: Need, booked: Booked) -> List<Int> {
+  without = @days_shown(need, booked.ahead)
+  var usable = List<Int>()
+  for day in 0..=booked.ahead {
+    if not booked.days.is_empty() and not booked.days.has(week_from_today[day % 7]) { continue }
+
+    success = Record { age: -day, skill: need.skill, road: need.road, outcome: "alone" }
+    tried = Student { ..self, log: @log + [success] }
+    if tried.days_shown(need, booked.ahead) > without { usable.push(day) }
+  }
+
+  usable
+}
+
+fn Student.is_out_of_reach(self, booked: Booked) -> Bool {
+  @needs.any(need => @days_shown(need, booked.ahead) + @usable(need, booked).size < need.times)
+}
+
+fn Student.next_test(self, booked: Booked) -> Text {
+  // After 9 days no record is left in any window, and from then on each week is like the last.
+  for ahead in booked.ahead + 1..=booked.ahead + 16 {
+    if not @is_out_of_reach(Booked { ..booked, ahead }) { return date_in(ahead) }
+  }
+
+  "none within 365 days"
+}
+
+fn Student.plan_line(self, need: Need, booked: Booked) -> Text {
+  until = @met_until(need)
+  status: Text = if until < 0 { "not met" } else { "met until {date_in(until)}" }
+  start = "  {need.skill} ({@title(need)}): {status}"
+  missing = need.times - @days_shown(need, booked.ahead)
+  if missing <= 0 { return "{start}; lasts" }
+
+  usable = @usable(need, booked).map(date_in)
+  if usable.size < missing {
+    return "{start}; needs {count_of(missing, "more day")} but has {count_of(usable.size, "usable lesson day")}"
+  }
+
+  "{start}; show alone on {missing} of {count_of(usable.size, "lesson day")} "
+    + "from {usable[0]} to {usable[usable.size - 1]}"
+}
+
+fn Student.plan(self, booked: Booked) -> Text {
+  required = @needs.filter(need => need.times > 0)
+  lines = required.map(need => @plan_line(need, booked))
+  var heading: Text = "NEEDS LESSONS"
+  if lines.all(line => line.ends_with("; lasts")) { heading = "EVIDENCE LASTS" }
+  if @is_out_of_reach(booked) { heading = "OUT OF REACH" }
+
+  var text = "\nTest on {date_in(booked.ahead)}: {heading}\n{lines.join("\n")}\n"
+  if required.map(need => @met_until(need)).min() is some(until) and until >= 0 {
+    text.add("Ready until {date_in(until)} without more lessons\n")
+  }
+
+  if @is_out_of_reach(booked) { text.add("Next possible test: {@next_test(booked)}\n") }
+  text
+}
+
+fn Student.expected(self, booked: Booked? = none) -> CommandResult {
   required = @needs.filter(need => need.times > 0)
   unmet = required.filter(need => @days_shown(need) < need.times)
   var judged = List<Text>(), optional = List<Text>()
@@ -220,6 +299,7 @@ fn Student.expected(self) -> CommandResult {
   }
 
   if not optional.is_empty() { stdout.add("Not required: {optional.join(", ")}\n") }
+  if booked is some(given) { stdout.add(@plan(given)) }
   for skill in judged {
     stdout.add("\n{skill}: {if ready.has(skill) { "READY" } else { "NEEDS PRACTICE" }}\n")
     for need in required {
@@ -239,6 +319,11 @@ test "the whole report and the exit code match the model" (seed: u64) with scena
       write_requirements(edit rng, student)
       write_lessons(edit rng, edit student)
       expect run_command("log needs --on {today}") == student.expected()
+
+      booked = draw_booking(edit rng)
+      var options = "--on {today} --test {date_in(booked.ahead)}"
+      if not booked.days.is_empty() { options.add(" --days {booked.days.join(",")}") }
+      expect run_command("log needs {options}") == student.expected(booked)
     }
   })
 }
@@ -257,4 +342,28 @@ test "the students that are drawn reach every kind of line" {
     "already counts", "alone  counts", "failed  too old",
   ]
   expect phrases.filter(phrase => not reports.contains(phrase)) == []
+}
+
+test "the bookings that are drawn reach every kind of plan" {
+  var rng = random.new(1), plans = ""
+  for _ in 0..200 {
+    student = draw_student(edit rng)
+    plans.add(student.plan(draw_booking(edit rng)))
+  }
+
+  phrases = [
+    "EVIDENCE LASTS",
+    "NEEDS LESSONS",
+    "OUT OF REACH",
+    "not met; show",
+    "not met; needs",
+    "1 of 1 lesson day ",
+    "from {today}",
+    "has 0 usable",
+    "has 1 usable",
+    "Ready until",
+    "test: 2024",
+    "test: none",
+  ]
+  expect phrases.filter(phrase => not plans.contains(phrase)) == []
 }
