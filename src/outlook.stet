@@ -28,7 +28,7 @@ pub fn Outlook.prospect(self) -> Prospect {
 pub type Standing {
   requirement: Requirement,
   counted_days: List<Date>,  // The days that count today, in order.
-  open_days: List<Date>,     // The lesson days on which a success would be a new day, in order.
+  open_days: [Date],         // The lesson days on which a success would be a new day, in order.
 }
 
 // `assessment` is today's, and `lesson_days` are in order, from today on.
@@ -42,7 +42,11 @@ pub fn Standing.new(assessment: Assessment, today: Date, lesson_days: [Date]) ->
   Standing {
     requirement: assessment.requirement,
     counted_days,
-    open_days: lesson_days.filter(day => day != today or not is_today_spent),
+    open_days: if is_today_spent and lesson_days.first() == today {
+      lesson_days[1..]
+    } else {
+      lesson_days
+    },
   }
 }
 
@@ -76,5 +80,6 @@ fn Standing.usable(self, test_day: Date) -> [Date] {
 // Returns those of the ordered `days` that have come by the test day, and aren't too old then.
 fn in_window(days: [Date], test_day: Date, within_days: Size) -> [Date] {
   past = days[..days.partition_point(day => day <= test_day)]
-  past[past.partition_point(day => time.days_between(day, test_day) > within_days)..]
+  oldest = test_day.plus_days(-within_days) else return past
+  past[past.partition_point(day => day < oldest)..]
 }

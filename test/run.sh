@@ -47,3 +47,19 @@ expect_text err 'line 200003: the outcome should be'
 expect_exit 1 lessons.csv needs.csv --on 2020-03-10
 grep -qx '    too old: line 2' out
 [ "$(grep -c '  2019-03-02  dusk  failed  too old$' out)" = 200000 ]
+
+# A year of test days is tried for each of 10,000 requirements, and only the last day suits them all.
+{
+  echo skill,light,times,within_days
+  yes merging,dark,1,400 | head -n 10000
+  echo merging,dark,367,400
+} > needs.csv
+printf 'date,skill,light,outcome\n2020-03-01,merging,dark,alone\n' > lessons.csv
+expect_exit 1 lessons.csv needs.csv --on 2020-03-10 --test 2020-03-10
+[ "$(grep -c 'met until 2021-04-05; lasts$' out)" = 10000 ]
+expect_text out 'not met; needs 366 more days but has 1 usable lesson day'
+expect_text out 'Next possible test: 2021-03-10'
+
+expect_exit 0 --help
+expect_text out '--test DATE'
+expect_text out '--days DAYS'
