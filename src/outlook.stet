@@ -1,7 +1,7 @@
 // Looks ahead for one requirement: how long its evidence lasts, and what a test day still needs.
 import time { Date }
-import ./records { Requirement }
-import ./rules { Assessment }
+import ./records { Lesson, Requirement }
+import ./rules { Assessment, assess, demonstrates }
 
 pub const last_date = Date { year: 9999, month: 12, day: 31 }
 
@@ -24,6 +24,12 @@ pub fn Outlook.prospect(self) -> Prospect {
   }
 }
 
+pub spec fn ascends(days: [Date]) -> Bool {
+  every later in 0..days.size {
+    every earlier in 0..later { days[earlier] < days[later] }
+  }
+}
+
 // Where a requirement stands today. It's the same for any test day, so many can be tried cheaply.
 pub type Standing {
   requirement: Requirement,
@@ -33,6 +39,25 @@ pub type Standing {
 
 // `assessment` is today's, and `lesson_days` are in order, from today on.
 pub fn Standing.new(assessment: Assessment, today: Date, lesson_days: [Date]) -> Standing {
+  claim result.requirement == assessment.requirement
+  claim result.counted_days.size == assessment.counted.size
+  claim every day: Date {
+    result.counted_days.has(day) == any lesson in assessment.counted { lesson.date == day }
+  }
+
+  spec is_spent = (any lesson in assessment.counted { lesson.date == today })
+    or any entry in assessment.set_aside {
+      entry.lesson.date == today and entry.lesson.outcome != :alone
+    }
+
+  claim if ascends(lesson_days) and (every day in lesson_days { day >= today }) {
+    ascends(result.open_days) and every day: Date {
+      result.open_days.has(day) == (lesson_days.has(day) and not (day == today and is_spent))
+    }
+  }
+
+  claim if assessment.counted.all_distinct(lesson => lesson.date) { ascends(result.counted_days) }
+
   counted_days = assessment.counted.map(lesson => lesson.date).sorted()
   is_today_spent = counted_days.has(today)
     or assessment.set_aside.any(
@@ -79,7 +104,114 @@ fn Standing.usable(self, test_day: Date) -> [Date] {
 
 // Returns those of the ordered `days` that have come by the test day, and aren't too old then.
 fn in_window(days: [Date], test_day: Date, within_days: Size) -> [Date] {
+  claim if ascends(days) {
+    ascends(result) and every day: Date {
+      result.has(day) == (days.has(day) and 0 <= time.days_between(day, test_day) <= within_days)
+    }
+  }
+
+  // If all of them have come, only the oldest are left out.
+  claim if ascends(days) and (every day in days { day <= test_day }) {
+    every at, day in days {
+      (time.days_between(day, test_day) <= within_days) == (at >= days.size - result.size)
+    }
+  }
+
   past = days[..days.partition_point(day => day <= test_day)]
   oldest = test_day.plus_days(-within_days) else return past
   past[past.partition_point(day => day < oldest)..]
+}
+
+// The missing days are what the report would find missing on the test day, with no new records.
+pub proof fn missing_is_exact(
+  requirement: Requirement,
+  lessons: [Lesson],
+  today: Date,
+  lesson_days: [Date],
+  test_day: Date,
+) {
+  require today <= test_day, every lesson in lessons { lesson.date <= today }
+
+  spec standing = Standing(assess(requirement, lessons, today), today, lesson_days)
+  spec counted = assess(requirement, lessons, test_day).counted
+  claim standing.outlook(test_day).missing == max(requirement.times - counted.size, 0)
+
+  spec kept = in_window(standing.counted_days, test_day, requirement.within_days)
+  prove every lesson in lessons {
+    demonstrates(lesson, requirement, lessons, test_day)
+      == (demonstrates(lesson, requirement, lessons, today)
+        and time.days_between(lesson.date, test_day) <= requirement.within_days)
+  }
+
+  pigeonhole(counted, lesson => lesson.date, kept)
+  pigeonhole(kept, day => day, counted.map(lesson => lesson.date))
+}
+
+// On any day from today on, the report would say Met just if `met_until` hasn't passed.
+pub proof fn met_until_is_exact(
+  requirement: Requirement,
+  lessons: [Lesson],
+  today: Date,
+  lesson_days: [Date],
+  later: Date,
+) {
+  require today <= later, every lesson in lessons { lesson.date <= today }
+
+  spec standing = Standing(assess(requirement, lessons, today), today, lesson_days)
+  claim (standing.met_until() is some(last) and later <= last)
+    == (assess(requirement, lessons, later).counted.size >= requirement.times)
+  claim (standing.met_until() is none)
+    == (assess(requirement, lessons, today).counted.size < requirement.times)
+
+  missing_is_exact(requirement, lessons, today, lesson_days, later)
+  prove every day in standing.counted_days { day <= later }
+  spec kept = in_window(standing.counted_days, later, requirement.within_days)
+  prove (kept.size >= requirement.times)
+    == (standing.counted_days.get(standing.counted_days.size - requirement.times) is some(oldest)
+      and time.days_between(oldest, later) <= requirement.within_days)
+}
+
+// The day is in the window on the test day, and has no prompt, no failure and no success that fits.
+pub spec fn is_open(
+  day: Date,
+  requirement: Requirement,
+  lessons: [Lesson],
+  test_day: Date,
+) -> Bool {
+  0 <= time.days_between(day, test_day) <= requirement.within_days and every lesson in lessons {
+    if lesson.skill == requirement.skill and lesson.date == day {
+      lesson.outcome == :alone
+        and any condition in requirement.conditions { not lesson.conditions.has(condition) }
+    }
+  }
+}
+
+pub proof fn usable_is_exact(
+  requirement: Requirement,
+  lessons: [Lesson],
+  today: Date,
+  lesson_days: [Date],
+  test_day: Date,
+) {
+  require every lesson in lessons { lesson.date <= today }
+  require ascends(lesson_days), every day in lesson_days { day >= today }
+
+  spec standing = Standing(assess(requirement, lessons, today), today, lesson_days)
+  spec usable = standing.outlook(test_day).usable
+  claim ascends(usable)
+  claim every day: Date {
+    usable.has(day) == (lesson_days.has(day) and is_open(day, requirement, lessons, test_day))
+  }
+
+  if assess(requirement, lessons, today) returns assessment {
+    prove every lesson in lessons {
+      if lesson.skill == requirement.skill and lesson.outcome != :alone {
+        any entry in assessment.set_aside { entry.lesson == lesson }
+      }
+    }
+
+    prove every entry in assessment.set_aside {
+      entry.lesson.skill == requirement.skill and lessons.has(entry.lesson)
+    }
+  }
 }
