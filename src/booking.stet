@@ -1,6 +1,7 @@
 // Reads the options that ask for a plan: the day of the test, and the student's lesson days.
 import time { Date }
 import unicode
+import ./outlook { ascends }
 
 pub const max_days_ahead = 365
 
@@ -13,6 +14,11 @@ pub data BadOption { message: Text }
 
 // Returns none if no plan was asked for.
 pub fn read(test_day: Date?, days: Text?, today: Date) -> Booking? {
+  claim if succeeds { result?.test_day == test_day }
+  claim if succeeds and result is some(booked) {
+    0 <= time.days_between(today, booked.test_day) <= 365
+  }
+
   date = test_day else {
     if days is not none {
       fail BadOption { message: "--days needs a test date to plan for" }
@@ -39,7 +45,16 @@ fn read_weekday(name: Str) -> Weekday {
   }
 }
 
+pub spec fn Booking.has_lesson_on(self, day: Date) -> Bool {
+  any weekday in @weekdays { Int(weekday) + 1 == day.weekday() }
+}
+
 // Returns the student's lesson days from `first` to `last`, in order.
 pub fn Booking.lesson_days(self, first: Date, last: Date) -> List<Date> {
+  claim ascends(result)
+  claim every day: Date {
+    result.has(day) == (first <= day <= last and @has_lesson_on(day))
+  }
+
   first.through(last).filter(day => @weekdays.has(Weekday.all[day.weekday() - 1]))
 }

@@ -2,7 +2,9 @@
 import time { Date }
 import ./booking { Booking }
 import ./outlook { Outlook, Prospect, Standing }
-import ./verdict { Verdict }
+import ./records { Lesson, Requirement }
+import ./rules { assess }
+import ./verdict { Verdict, judge }
 
 pub data Plan {
   test_day: Date,
@@ -11,6 +13,8 @@ pub data Plan {
 }
 
 pub fn make(verdict: Verdict, booked: Booking) -> Plan {
+  claim result.test_day == booked.test_day and result.outlooks.size == verdict.assessments.size
+
   today = verdict.today
   horizon = today.plus_days(booking.max_days_ahead) else outlook.last_date
   lesson_days = booked.lesson_days(today, horizon)
@@ -47,4 +51,43 @@ pub fn Plan.ready_until(self) -> Date? {
   if @outlooks.any(each => each.met_until is none) { return none }
 
   @outlooks.filter_map(each => each.met_until).min()
+}
+
+// The outlook has the right missing and usable days, going by the records and the booking alone.
+pub spec fn is_exact(ahead: Outlook, lessons: [Lesson], today: Date, booked: Booking) -> Bool {
+  assess(ahead.requirement, lessons, booked.test_day) returns _
+    and ahead.missing == max(
+      ahead.requirement.times - assess(ahead.requirement, lessons, booked.test_day).counted.size,
+      0,
+    )
+    and outlook.ascends(ahead.usable)
+    and every day: Date {
+      ahead.usable.has(day)
+        == (day >= today
+          and booked.has_lesson_on(day)
+          and outlook.is_open(day, ahead.requirement, lessons, booked.test_day))
+    }
+}
+
+// Each requirement has its own outlook, in the file's order.
+pub proof fn outlooks_are_exact(
+  requirements: [Requirement],
+  lessons: [Lesson],
+  today: Date,
+  booked: Booking,
+  at: Size,
+) {
+  require at < requirements.size, every lesson in lessons { lesson.date <= today }
+  require 0 <= time.days_between(today, booked.test_day) <= 365
+
+  spec requirement = requirements[at]
+  spec ahead = make(judge(requirements, lessons, today), booked).outlooks[at]
+  claim ahead.requirement == requirement
+  claim if assess(requirement, lessons, booked.test_day) returns _ {
+    is_exact(ahead, lessons, today, booked)
+  }
+
+  spec lesson_days = booked.lesson_days(today, today.plus_days(365) else outlook.last_date)
+  outlook.usable_is_exact(requirement, lessons, today, lesson_days, booked.test_day)
+  outlook.missing_is_exact(requirement, lessons, today, lesson_days, booked.test_day)
 }
