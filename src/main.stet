@@ -91,6 +91,14 @@ fn run(options: Options) -> Bool {
       and day == (options.on else today)
   }
 
+  // A plan is for the test and the lesson days that were given, and starts on the day judged.
+  claim before booking.read(test_day, days, day) {
+    test_day == options.test
+      and days == options.days
+      and last local_date returned today
+      and day == (options.on else today)
+  }
+
   // The answer, and all that's printed, come from that verdict. A booking only adds its plan.
   claim if succeeds {
     last verdict.judge returned judged

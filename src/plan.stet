@@ -38,16 +38,33 @@ fn is_in_reach(standings: [Standing], test_day: Date) -> Bool {
 
 // A later day can be worse, as evidence and lesson days leave the window, so each one is tried.
 fn first_in_reach(standings: [Standing], first: Date, last: Date) -> Date? {
+  claim if result is some(found) { first <= found <= last and is_in_reach(standings, found) }
+  claim every day: Date {
+    if first <= day <= last and is_in_reach(standings, day) {
+      result is some(found) and found <= day
+    }
+  }
+
   first.through(last).first_where(day => is_in_reach(standings, day))
 }
 
 pub fn Plan.prospect(self) -> Prospect {
+  claim (result == :lasts) == every each in @outlooks { each.missing == 0 }
+  claim (result == :out_of_reach) == any each in @outlooks { each.usable.size < each.missing }
+
   if @outlooks.any(each => each.prospect() == :out_of_reach) { return :out_of_reach }
   if @outlooks.all(each => each.prospect() == :lasts) { :lasts } else { :needs_lessons }
 }
 
 // Returns none if the student isn't ready today.
 pub fn Plan.ready_until(self) -> Date? {
+  claim (result is none)
+    == (@outlooks.size == 0 or any each in @outlooks { each.met_until is none })
+  claim if result is some(day) {
+    (any each in @outlooks { each.met_until == day })
+      and every each in @outlooks { each.met_until is some(last) and day <= last }
+  }
+
   if @outlooks.any(each => each.met_until is none) { return none }
 
   @outlooks.filter_map(each => each.met_until).min()
@@ -90,4 +107,39 @@ pub proof fn outlooks_are_exact(
   spec lesson_days = booked.lesson_days(today, today.plus_days(365) else outlook.last_date)
   outlook.usable_is_exact(requirement, lessons, today, lesson_days, booked.test_day)
   outlook.missing_is_exact(requirement, lessons, today, lesson_days, booked.test_day)
+}
+
+// With no new records, a requirement is met on just the days from today to its `met_until`.
+pub proof fn met_until_is_the_last_day(
+  requirements: [Requirement],
+  lessons: [Lesson],
+  today: Date,
+  booked: Booking,
+  at: Size,
+  later: Date,
+) {
+  require at < requirements.size, today <= later, every lesson in lessons { lesson.date <= today }
+
+  spec requirement = requirements[at]
+  spec until = make(judge(requirements, lessons, today), booked).outlooks[at].met_until
+  claim (until is none) == (assess(requirement, lessons, today).counted.size < requirement.times)
+  claim (until is some(last) and later <= last)
+    == (assess(requirement, lessons, later).counted.size >= requirement.times)
+
+  spec lesson_days = booked.lesson_days(today, today.plus_days(365) else outlook.last_date)
+  outlook.met_until_is_exact(requirement, lessons, today, lesson_days, later)
+}
+
+// The next possible test is the first later day whose own plan wouldn't be out of reach.
+pub proof fn next_test_is_the_first(verdict: Verdict, booked: Booking, moved: Booking) {
+  require moved.weekdays == booked.weekdays
+
+  spec planned = make(verdict, booked)
+  spec is_in_range =
+    booked.test_day < moved.test_day and time.days_between(verdict.today, moved.test_day) <= 365
+  spec would_do = is_in_range and make(verdict, moved).prospect() != :out_of_reach
+  claim if planned.next_test == moved.test_day { would_do }
+  claim if planned.prospect() == :out_of_reach and would_do {
+    planned.next_test is some(day) and day <= moved.test_day
+  }
 }
