@@ -39,9 +39,43 @@ Under each requirement, every lesson in its skill is cited once. Old `alone` and
 are listed by line number. A failure always gets a full row, with the remark `too old` if it's outside
 that requirement's window.
 
-Without `--on`, it judges today. Give a planned test day to see whether the evidence lasts until
-then. It exits with 0 for ready, 1 for not ready, 2 for files or options that it can't use, and 3 if
-the report couldn't be written.
+Without `--on`, it judges today. It exits with 0 for ready, 1 for not ready, 2 for files or options
+that it can't use, and 3 if the report couldn't be written.
+
+## Planning up to a test
+`--test DATE` adds a plan after the summary, for a test from today to 365 days ahead. `--days` gives
+the student's weekly lesson days, from `mon` to `sun`, and the default is all seven. Their case,
+surrounding spaces, order and repeats don't matter. "Today" here is the day judged, so `--on` moves
+it. Adding `--test 2026-01-15 --days mon,thu` to the command above gives:
+
+```text
+Test on 2026-01-15: NEEDS LESSONS
+  parking (any conditions): met until 2025-12-26; show alone on 1 of 14 lesson days from 2025-12-01 to 2026-01-15
+  merging (weather: rain): met until 2026-01-25; lasts
+  merging (light: dark): not met; show alone on 1 of 14 lesson days from 2025-12-01 to 2026-01-15
+```
+
+Each requirement's line says `not met`, or the last day on which it stays met with no new records
+(9999-12-31 at most). Its missing days are its `times`, less the recorded days that will still count
+on the test day. The line ends with one of these:
+- `lasts`, if none are missing.
+- `show alone on N of K lesson days from FIRST to LAST`. Successes alone, in the required conditions,
+  on any N of those days will meet it. A new prompt or failure can undo that, so plan again after one.
+- `needs N more days but has K usable lesson days`, if there are too few.
+
+A lesson day is usable if it's from today to the test day, and inside the requirement's window on the
+test day. Today isn't usable if it already counts, or if the skill was prompted or failed today.
+Several requirements can use the same lesson day.
+
+The heading says `EVIDENCE LASTS` if every line lasts, `OUT OF REACH` if any has too few usable days,
+and otherwise `NEEDS LESSONS`. A student who is ready today also gets `Ready until`, with the earliest
+`met until` date. A test that's out of reach gets `Next possible test`, with the first later date
+that wouldn't be, on any weekday up to 365 days after today. Some dates after that one may be out of
+reach again.
+
+A planned lesson is never evidence: the rest of the report and the exit code are the same as without
+`--test`. A test date that's out of range is refused, and so is `--days` without `--test` or with an
+empty or unknown name.
 
 ## The files
 Both are UTF-8 CSV, with a header and one row on each line. Case, surrounding spaces, blank rows and
@@ -126,6 +160,18 @@ spaces, and reading dates and numbers.
   is it raised by entering a record again with the same date, skill and conditions, whatever the
   outcome (src/harms.stet).
 
+**Planning.** It's proved that:
+- The plan is for the test date that was given, which is from today to 365 days ahead
+  (src/booking.stet, src/main.stet). Reading the names in `--days` is only tested.
+- Each requirement's `met until` date, missing days and usable days are just as described above. So
+  are the choice of heading, the `Ready until` date and the next possible test (src/plan.stet).
+- Successes alone, in the required conditions, on any N of the usable days meet the requirement on
+  the test day, unless a new prompt or failure in that skill is recorded too. Fewer days never do. If
+  it's out of reach, nothing on the student's lesson days can meet it. It lasts exactly when no more
+  lessons are needed (src/reliance.stet).
+
+That's proved of the plan's dates and numbers. Putting them into words is only tested.
+
 **Reporting.** It's proved that:
 - The headline, the count of ready skills, the "Ready:" line and each READY, NEEDS PRACTICE, Met and
   Not met agree with those verdicts. "Still to show alone" has a line for just the requirements that
@@ -135,20 +181,21 @@ spaces, and reading dates and numbers.
   list, exactly once. Only a lesson that's outside the window goes in the list, and never a failure.
   A row's cells have its lesson's line number and date, and say whether it failed (src/report.stet).
   Turning the rows and the list into lines of text is only tested.
+- A plan only adds its own lines, after the summary and any "Not required" line (src/report.stet).
 - The command judges all that it read from the two files, on the day that was asked for, and prints
-  just that report. It then exits with 0 if the student is ready and 1 if not. Apart from `--help`,
-  nothing else exits with 0 (src/main.stet).
+  just that report, with any plan. It then exits with 0 if the student is ready and 1 if not, whatever
+  the plan says. Apart from `--help`, nothing else exits with 0 (src/main.stet).
 
 **Only tested:**
 - The order and layout of the rows and the "too old" list, the rest of each row's cells, and that
   every old success goes in that list.
 - The days and conditions that are printed for a requirement, "no lessons recorded", and the "Not
   required" list.
-- That a valid file is accepted as a whole, the refusals that aren't named above, and their messages.
+- That valid options and files are accepted as a whole, the refusals that aren't named above, and their messages.
 - Finding today's date and refusing an unknown time zone, and the exit codes 2 and 3.
 
 One test compares the whole report and the exit code with a separate model of the rules, on generated
-files of varied layouts (src/whole_report.tests).
+files of varied layouts, with and without a plan (src/whole_report.tests).
 
 **Checked at run time:** that a cell is only looked up in a column that exists, and the usual guards
 on indexes and arithmetic. A bug there would stop the command with no verdict.

@@ -186,6 +186,7 @@ pub spec fn is_open(
   }
 }
 
+// The usable days are just the lesson days that are open, each once and in order.
 pub proof fn usable_is_exact(
   requirement: Requirement,
   lessons: [Lesson],
