@@ -30,7 +30,7 @@ pub spec fn demonstrates(
     and lesson.outcome == :alone
     and 0 <= time.days_between(lesson.date, today) <= requirement.within_days
     and (every condition in requirement.conditions { lesson.conditions.has(condition) })
-    and every other in lessons { not undoes(other, lesson) }
+    and every other in lessons { other.date > today or not undoes(other, lesson) }
 }
 
 // A failure undoes the successes up to and including its day, and a prompt only those of its day.
@@ -60,7 +60,7 @@ pub spec fn is_true_reason(
       not lesson.conditions.has(condition)
     }
     :not_after_failure(day) =>
-      lesson.date <= day and is_recorded(lessons, lesson.skill, :failed, day)
+      lesson.date <= day <= today and is_recorded(lessons, lesson.skill, :failed, day)
     :prompted_that_day => is_recorded(lessons, lesson.skill, :prompted, lesson.date)
     :day_already_counted => any cited in counted { cited.date == lesson.date }
   }
@@ -72,10 +72,11 @@ pub spec fn is_recorded(lessons: [Lesson], skill: Text, outcome: Outcome, day: D
   }
 }
 
-// What went wrong in one skill, whatever the conditions were.
+// What went wrong in one skill, whatever the conditions were. A failure after `today` is left out,
+// and a later prompt does no harm, as it only affects its own day.
 type Setbacks { last_failure: Date?, prompted_days: Set<Date> }
 
-fn find_setbacks(lessons: [Lesson], skill: Str) -> Setbacks {
+fn find_setbacks(lessons: [Lesson], skill: Str, today: Date) -> Setbacks {
   claim every day: Date {
     result.prompted_days.has(day) == any lesson in lessons {
       lesson.skill == skill and lesson.outcome == :prompted and lesson.date == day
@@ -83,18 +84,20 @@ fn find_setbacks(lessons: [Lesson], skill: Str) -> Setbacks {
   }
 
   claim every lesson in lessons {
-    if lesson.skill == skill and lesson.outcome == :failed {
+    if lesson.skill == skill and lesson.outcome == :failed and lesson.date <= today {
       result.last_failure is some(day) and lesson.date <= day
     }
   }
 
   claim if result.last_failure is some(day) {
-    any lesson in lessons {
+    day <= today and any lesson in lessons {
       lesson.skill == skill and lesson.outcome == :failed and lesson.date == day
     }
   }
 
-  failures = lessons.filter(lesson => lesson.skill == skill and lesson.outcome == :failed)
+  failures = lessons.filter(
+    lesson => lesson.skill == skill and lesson.outcome == :failed and lesson.date <= today
+  )
   prompts = lessons.filter(lesson => lesson.skill == skill and lesson.outcome == :prompted)
   Setbacks {
     last_failure: failures.map(lesson => lesson.date).max(),
@@ -157,7 +160,7 @@ pub fn assess(requirement: Requirement, lessons: [Lesson], today: Date) -> Asses
     is_true_reason(entry.reason, entry.lesson, requirement, lessons, result.counted, today)
   }
 
-  setbacks = find_setbacks(lessons, requirement.skill)
+  setbacks = find_setbacks(lessons, requirement.skill, today)
   var counted = List<Lesson>(), set_aside = List<SetAside>(), counted_days = Set<Date>()
   for at, lesson in lessons {
     invariant every day: Date {

@@ -77,6 +77,19 @@ test "a failure in any conditions restarts the count on the next day" {
   expect assessment.reasons() == [:failed, undone, undone, :failed]
 }
 
+test "a later lesson neither helps nor harms" (outcome: Outcome) {
+  assessment = assess_merging([merge(-1, outcome), merge(0, :alone)])
+  expect assessment.counted == [merge(0, :alone)]
+  expect assessment.reasons() == [:not_yet_happened]
+}
+
+test "a later failure doesn't hide an earlier one, even on the day itself" {
+  age = each(0, 3)
+  assessment = assess_merging([merge(5, :alone), merge(age, :failed), merge(-1, :failed)])
+  expect assessment.counted.is_empty()
+  expect assessment.reasons() == [:not_after_failure(days_ago(age)), :failed, :not_yet_happened]
+}
+
 test "other skills neither help nor harm" (outcome: Outcome) {
   assessment = assess_merging([merge(2, :alone), Lesson { ..merge(1, outcome), skill: "parking" }])
   expect assessment.counted == [merge(2, :alone)] and assessment.set_aside.is_empty()
