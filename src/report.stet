@@ -42,8 +42,11 @@ fn summary(verdict: Verdict) -> List<Text> {
   spec short = verdict.assessments.filter(assessment => falls_short(assessment))
   spec status = if short.size == 0 { "READY" } else { "NOT READY" }
   spec total = verdict.skills().size.with_noun("skill")
+  spec later = verdict.later_lessons.with_noun("later lesson")
   claim result
-    == ["{status} on {verdict.today}: {earned.size} of {total} ready", ""]
+    == ["{status} on {verdict.today}: {earned.size} of {total} ready"]
+      + (if verdict.later_lessons > 0 { ["Looking back: {later} not judged"] } else { [] })
+      + [""]
       + (if earned.size > 0 { ["Ready: {earned.join(", ")}"] } else { [] })
       + (if short.size > 0 { ["Still to show alone:"] } else { [] })
       + short.map(assessment => shortfall(assessment))
@@ -53,8 +56,12 @@ fn summary(verdict: Verdict) -> List<Text> {
   headline = if verdict.is_ready() { "READY" } else { "NOT READY" }
   var lines: List<Text> = [
     "{headline} on {verdict.today}: {ready.size} of {skills.size.with_noun("skill")} ready",
-    "",
   ]
+  if verdict.later_lessons > 0 {
+    lines.push("Looking back: {verdict.later_lessons.with_noun("later lesson")} not judged")
+  }
+
+  lines.push("")
   if not ready.is_empty() { lines.push("Ready: {ready.join(", ")}") }
   if not verdict.is_ready() { lines.push("Still to show alone:") }
 
@@ -135,27 +142,38 @@ fn describe(conditions: [Condition]) -> Text {
 data Citation { lesson: Lesson, remark: Text }
 
 // How one requirement's lessons are cited: by a full row, or by line number alone.
-data Citations { rows: List<Citation>, by_number: List<read Lesson> }
+data Citations { rows: List<Citation>, too_old: List<read Lesson>, later: List<read Lesson> }
 
 fn cite(assessment: Assessment) -> Citations {
   claim every lesson: Lesson {
     result.rows.count(row => row.lesson == lesson)
-        + result.by_number.count(listed => listed == lesson)
+        + result.too_old.count(listed => listed == lesson)
+        + result.later.count(listed => listed == lesson)
       == assessment.counted.count(cited => cited == lesson)
         + assessment.set_aside.count(entry => entry.lesson == lesson)
   }
 
-  claim every lesson in result.by_number {
+  claim every lesson in result.too_old {
     lesson.outcome != :failed
       and any entry in assessment.set_aside { entry.lesson == lesson and entry.reason == :expired }
   }
 
+  claim every lesson in result.later {
+    lesson.outcome != :failed and any entry in assessment.set_aside {
+      entry.lesson == lesson and entry.reason == :not_yet_happened
+    }
+  }
+
   var rows = assessment.counted.map(lesson => Citation { lesson, remark: "counts" })
-  var by_number = List<read Lesson>()
+  var too_old = List<read Lesson>(), later = List<read Lesson>()
   for entry in assessment.set_aside {
-    // An old failure may be a recent one with the wrong year, so it keeps its row and its date.
-    if entry.reason is :expired and entry.lesson.outcome != :failed {
-      by_number.push(entry.lesson)
+    // An old or later failure may be a recent one with the wrong year, so it keeps its row and its
+    // date.
+    is_failure = entry.lesson.outcome == :failed
+    if entry.reason is :expired and not is_failure {
+      too_old.push(entry.lesson)
+    } else if entry.reason is :not_yet_happened and not is_failure {
+      later.push(entry.lesson)
     } else {
       rows.push(Citation {
         lesson: entry.lesson,
@@ -165,7 +183,7 @@ fn cite(assessment: Assessment) -> Citations {
   }
 
   rows.sort_by(row => (row.lesson.date, row.lesson.line))
-  Citations { rows, by_number }
+  Citations { rows, too_old, later }
 }
 
 // No lesson can hide under a requirement, and above all no failure.
@@ -175,21 +193,25 @@ pub proof fn nothing_is_hidden(requirement: Requirement, lessons: [Lesson], toda
   // Each lesson in the skill is cited exactly once, and no other is.
   claim every lesson: Lesson {
     cited.rows.count(row => row.lesson == lesson)
-        + cited.by_number.count(listed => listed == lesson)
+        + cited.too_old.count(listed => listed == lesson)
+        + cited.later.count(listed => listed == lesson)
       == if lesson.skill == requirement.skill { lessons.count(given => given == lesson) } else { 0 }
   }
 
-  // Each failure has a row, whatever its age and conditions.
+  // Each failure has a row, whatever its date and conditions.
   claim every lesson in lessons {
     if lesson.skill == requirement.skill and lesson.outcome == :failed {
       any row in cited.rows { row.lesson == lesson }
     }
   }
 
-  // Only a lesson that's outside this requirement's own window goes without one.
-  claim every lesson in cited.by_number {
+  // Only a lesson that's outside this requirement's own window goes without one, and it's in the
+  // list for its side of the window.
+  claim every lesson in cited.too_old {
     time.days_between(lesson.date, today) > requirement.within_days
   }
+
+  claim every lesson in cited.later { lesson.date > today }
 }
 
 fn evidence(assessment: Assessment) -> List<Text> {
@@ -213,15 +235,17 @@ fn citation_lines(cited: Citations) -> List<Text> {
   var lines = List<Text>()
 
   // Old successes pile up, so they share one line.
-  if not cited.by_number.is_empty() {
-    noun = if cited.by_number.size == 1 { "line" } else { "lines" }
-    lines.push("    too old: {noun} {cited.by_number.map(lesson => "{lesson.line}").join(", ")}")
-  }
-
+  if not cited.too_old.is_empty() { lines.push("    too old: {line_numbers(cited.too_old)}") }
   for line in unicode.format_table(cited.rows.map(cells), []).lines() { lines.push("    {line}") }
+  if not cited.later.is_empty() { lines.push("    later: {line_numbers(cited.later)}") }
   if lines.is_empty() { lines.push("    no lessons recorded") }
 
   lines
+}
+
+fn line_numbers(lessons: [read Lesson]) -> Text {
+  noun = if lessons.size == 1 { "line" } else { "lines" }
+  "{noun} {lessons.map(lesson => "{lesson.line}").join(", ")}"
 }
 
 fn cells(citation: Citation) -> List<Text> {
@@ -238,7 +262,7 @@ fn cells(citation: Citation) -> List<Text> {
 
 fn explain(reason: Reason, lesson: Lesson, requirement: Requirement) -> Text {
   match reason {
-    :not_yet_happened => "hasn't happened yet"
+    :not_yet_happened => "later, not judged"
     :expired => "too old"
     :failed => "restarts the count"
     :prompted => "had help"

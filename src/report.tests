@@ -3,11 +3,12 @@ import ./logbook
 import ./syllabus
 import ./verdict { judge }
 
-fn report_on(requirements: Str, records: Str) -> Text {
-  today = Date { year: 2024, month: 3, day: 10 }
+const today = Date { year: 2024, month: 3, day: 10 }
+
+fn report_on(requirements: Str, records: Str, day: Date = today) -> Text {
   course = syllabus.read("skill,light,weather,times,within_days\n{requirements}")
   lessons = logbook.read("date,skill,light,weather,outcome\n{records}", course, today)
-  render(judge(course.requirements, lessons, today), [])
+  render(judge(course.requirements, lessons, day), [])
 }
 
 test "each lesson is cited in date order, with why it does or doesn't count" {
@@ -80,6 +81,38 @@ test "a skill with just some of its requirements met isn't ready" {
     parking: READY
       Met (any conditions): shown on 1 day, needs 1 within 30 days
         line 3  2024-03-09  dark, rain  alone  counts
+
+    """
+}
+
+test "later lessons are counted under the headline, and listed last, but a failure keeps its row" {
+  records = """
+    2024-03-09,merging,dark,rain,alone
+    2024-03-08,merging,dark,rain,failed
+    2024-03-06,merging,dark,rain,prompted
+    2024-03-05,merging,dark,rain,alone
+    2023-03-05,merging,dark,rain,alone
+    2024-03-07,parking,dusk,dry,failed
+    """
+  day = Date { ..today, day: 5 }
+  expect report_on("merging,dark,,1,30\nparking,,,1,30", records, day) == """
+    NOT READY on 2024-03-05: 1 of 2 skills ready
+    Looking back: 4 later lessons not judged
+
+    Ready: merging
+    Still to show alone:
+      parking (any conditions) on 1 more day
+
+    merging: READY
+      Met (light: dark): shown on 1 day, needs 1 within 30 days
+        too old: line 6
+        line 5  2024-03-05  dark, rain  alone   counts
+        line 3  2024-03-08  dark, rain  failed  later, not judged
+        later: lines 2, 4
+
+    parking: NEEDS PRACTICE
+      Not met (any conditions): shown on 0 days, needs 1 within 30 days
+        line 7  2024-03-07  dusk, dry  failed  later, not judged
 
     """
 }

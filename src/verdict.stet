@@ -3,7 +3,11 @@ import time { Date }
 import ./records { Lesson, Requirement }
 import ./rules { Assessment }
 
-pub data Verdict { today: Date, assessments: List<Assessment> }
+pub data Verdict {
+  today: Date,
+  assessments: List<Assessment>,
+  later_lessons: Size,  // How many lessons, in any skill, came after `today` and weren't judged.
+}
 
 pub fn judge(requirements: [Requirement], lessons: [Lesson], today: Date) -> Verdict {
   claim result.today == today and result.assessments.size == requirements.size
@@ -11,9 +15,12 @@ pub fn judge(requirements: [Requirement], lessons: [Lesson], today: Date) -> Ver
     result.assessments[at] == rules.assess(requirement, lessons, today)
   }
 
+  claim result.later_lessons == lessons.count(lesson => lesson.date > today)
+
   Verdict {
     today,
     assessments: requirements.map(requirement => rules.assess(requirement, lessons, today)),
+    later_lessons: lessons.count(lesson => lesson.date > today),
   }
 }
 
