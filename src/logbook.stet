@@ -21,8 +21,8 @@ pub spec fn records(row: Row, kinds: [Text], lesson: Lesson) -> Bool {
     and names_conditions(row, kinds, lesson.conditions)
 }
 
-// No lesson may be dated after `last_day`, or a century or more before its year.
-pub fn read(text: Str, course: Syllabus, last_day: Date) -> List<Lesson> {
+// No lesson may be dated after `last_day`, or a century or more before `year`.
+pub fn read(text: Str, course: Syllabus, last_day: Date, year: Int) -> List<Lesson> {
   // No column is missing, and none goes unread.
   claim if succeeds {
     sheet.open(text) returns file and every column: Text {
@@ -48,9 +48,10 @@ pub fn read(text: Str, course: Syllabus, last_day: Date) -> List<Lesson> {
     every lesson in result { course.skills.has(lesson.skill) and lesson.date <= last_day }
   }
 
-  // Only one century is accepted for any day, so a date in the wrong one can't pass for an old one.
+  // Only one century is accepted up to `year`, so a date in the wrong one can't pass for an old
+  // one.
   claim if succeeds {
-    every lesson in result { last_day.year - 99 <= lesson.date.year <= last_day.year }
+    every lesson in result { year - 99 <= lesson.date.year <= last_day.year }
   }
 
   file = sheet.open(text)
@@ -67,17 +68,17 @@ pub fn read(text: Str, course: Syllabus, last_day: Date) -> List<Lesson> {
     )
   }
 
-  file.read_rows(row => read_lesson(row, course, last_day))
+  file.read_rows(row => read_lesson(row, course, last_day, year))
 }
 
-fn read_lesson(row: Row, course: Syllabus, last_day: Date) -> Lesson {
+fn read_lesson(row: Row, course: Syllabus, last_day: Date, year: Int) -> Lesson {
   claim if succeeds { records(row, course.condition_kinds, result) }
   claim if succeeds {
     (result.outcome == :alone) == (row.cell("outcome") == "alone")
   }
 
   claim if succeeds { course.skills.has(result.skill) and result.date <= last_day }
-  claim if succeeds { result.date.year >= last_day.year - 99 }
+  claim if succeeds { result.date.year >= year - 99 }
 
   // A row is only refused if it's unclear.
   claim every lesson: Lesson {
@@ -85,7 +86,7 @@ fn read_lesson(row: Row, course: Syllabus, last_day: Date) -> Lesson {
         and lesson.skill != ""
         and course.skills.has(lesson.skill)
         and lesson.date <= last_day
-        and lesson.date.year >= last_day.year - 99 {
+        and lesson.date.year >= year - 99 {
       succeeds
     }
   }
@@ -97,7 +98,7 @@ fn read_lesson(row: Row, course: Syllabus, last_day: Date) -> Lesson {
 
   // No learner's lessons go back so far. This is a slip such as 0025, and may hide a recent
   // failure.
-  if last_day.year - date.year >= 100 { fail row.problem("the date {date} is too long ago") }
+  if date.year + 100 <= year { fail row.problem("the date {date} is too long ago") }
 
   skill = row.cell("skill")
   if skill.is_empty() { fail row.problem("the skill is blank") }

@@ -8,7 +8,7 @@ fn read_log(text: Str) -> List<Lesson> {
     panic("those requirements are clear")
   }
 
-  read(text, course, last_day)
+  read(text, course, last_day, last_day.year)
 }
 
 fn problems_in(text: Str) -> List<Text> {

@@ -19,6 +19,10 @@ import ./verdict
 // failed). REQUIREMENTS has skill, times and within_days. Any other column is a road condition,
 // such as light or weather, and has to be in both files.
 //
+// --on a past day looks back to how things stood then. The lessons since that day play no part in
+// the verdict. They're counted under the headline and listed by line number, except that a failure
+// keeps its full row. A plan has to start from the latest records, so --test refuses later lessons.
+//
 // --test adds a plan for a test that's booked up to 365 days after the day judged. It says how long
 // each requirement stays met, how many more days it needs by the test, and which lesson days can
 // supply them. If there are too few, it gives the next possible test date. A planned lesson is
@@ -63,22 +67,23 @@ fn local_date() -> Date {
 
 // Prints the report, and returns whether the student is ready.
 fn run(options: Options) -> Bool {
-  // Each reader gets all of its own file, and no lesson may be later than today or the day judged.
+  // Each reader gets all of its own file.
   claim before syllabus.read(text) {
     any io.read_text(path, _) returned contents {
       path == options.requirements.path() and text == contents
     }
   }
 
-  claim before logbook.read(text, course, last_day) {
+  // Lessons may go up to today, but for a plan none may be later than the day judged either.
+  claim before logbook.read(text, course, last_day, year) {
     (any io.read_text(path, _) returned contents {
       path == options.lessons.path() and text == contents
     })
       and last syllabus.read returned given
       and identical(course, given)
       and last local_date returned today
-      and last_day <= today
-      and last_day <= (options.on else today)
+      and last_day == (if options.test is none { today } else { min(options.on else today, today) })
+      and year == min(options.on else today, today).year
   }
 
   // All that was read is judged, on the day that was asked for.
@@ -121,7 +126,12 @@ fn run(options: Options) -> Bool {
   course = read_file(options.requirements, text => syllabus.read(text))
 
   // Looking ahead to a test day mustn't let in a lesson that hasn't happened yet.
-  lessons = read_file(options.lessons, text => logbook.read(text, course, min(day, today)))
+  last_judged = min(day, today)
+
+  // Looking back lets in the lessons since, but a plan has to start from the latest records.
+  last_day = if booked is none { today } else { last_judged }
+  lessons =
+    read_file(options.lessons, text => logbook.read(text, course, last_day, last_judged.year))
 
   outcome = verdict.judge(course.requirements, lessons, day)
   planned = booked.map(given => plan.make(outcome, given))

@@ -115,13 +115,45 @@ test "a lesson's day has to have begun in the local time zone" with scenarios {
   })
 }
 
-test "no record may be later than today or the day that's judged" with scenarios {
+test "no record may be later than today, or for a plan, than the day that's judged" with scenarios {
   with_tool("UTC", () => {
-    expect run_command("log needs --on 2024-03-09")
+    expect run_command("log needs --on 2024-03-09 --test 2024-03-20")
       == refused(["log: line 2: the date 2024-03-10 is after 2024-03-09"])
     write_file("log", "{header}2024-03-11,merging,dark,alone")
     expect run_command("log needs --on 2024-03-20")
       == refused(["log: line 2: the date 2024-03-11 is after 2024-03-10"])
+    expect run_command("log needs --on 2024-03-09")
+      == refused(["log: line 2: the date 2024-03-11 is after 2024-03-10"])
+  })
+}
+
+test "looking back to before a failure finds the student as ready as they were" with scenarios {
+  with_tool("UTC", () => {
+    write_file("log", "{header}2024-03-09,merging,dark,alone\n2024-03-10,merging,dark,failed")
+    earlier = run_command("log needs --on 2024-03-09")
+    expect earlier.exit_code == 0
+    expect earlier.stdout.ends_with("line 3  2024-03-10  dark  failed  later, not judged\n")
+    expect run_command("log needs --on 2024-03-10").exit_code == 1
+  })
+}
+
+test "an unclear record stops the report even if it's after the day judged" with scenarios {
+  with_tool("UTC", () => {
+    write_file("log", "{header}2024-03-01,merging,dark,alone\n2024-03-10,merging,dark,faild")
+    expect run_command("log needs --on 2024-03-09")
+      == refused([`log: line 3: the outcome should be alone, prompted or failed, not "faild"`])
+  })
+}
+
+test "a century is counted back from the day judged, but never from after today" with scenarios {
+  (day, last_refused) = each(("2020-03-10", 1920), ("2030-03-10", 1924))
+  since = each("", "2024-03-10,merging,dark,alone")
+  with_tool("UTC", () => {
+    write_file("log", "{header}{last_refused + 1}-01-01,merging,dark,failed\n{since}")
+    expect run_command("log needs --on {day}").exit_code == 1
+    write_file("log", "{header}{last_refused}-12-31,merging,dark,failed\n{since}")
+    expect run_command("log needs --on {day}")
+      == refused(["log: line 2: the date {last_refused}-12-31 is too long ago"])
   })
 }
 

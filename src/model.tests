@@ -22,7 +22,8 @@ fn cell(light: Light?) -> Str { light?.name else "" }
 
 fn report_on(requirements: Str, lessons: Str) -> Text {
   course = syllabus.read(requirements)
-  report.render(verdict.judge(course.requirements, logbook.read(lessons, course, today), today), [])
+  recorded = logbook.read(lessons, course, today, today.year)
+  report.render(verdict.judge(course.requirements, recorded, today), [])
 }
 
 // Walks through the calendar, keeping a tally that a failure wipes out.

@@ -7,7 +7,7 @@ fn date(text: Str) -> Date { Date.parse(text) else panic("that's a date") }
 fn plan_for(needs: Str, log: Str, test_day: Str, days: Text?, on: Str = "2026-01-06") -> Plan {
   today = date(on)
   course = syllabus.read("skill,times,within_days\n{needs}")
-  lessons = logbook.read("date,skill,outcome\n{log}", course, today)
+  lessons = logbook.read("date,skill,outcome\n{log}", course, today, today.year)
   booked = booking.read(date(test_day), days, today) else panic("there's a test day")
   make(verdict.judge(course.requirements, lessons, today), booked)
 }

@@ -7,7 +7,7 @@ const today = Date { year: 2024, month: 3, day: 10 }
 
 fn report_on(requirements: Str, records: Str, day: Date = today) -> Text {
   course = syllabus.read("skill,light,weather,times,within_days\n{requirements}")
-  lessons = logbook.read("date,skill,light,weather,outcome\n{records}", course, today)
+  lessons = logbook.read("date,skill,light,weather,outcome\n{records}", course, today, day.year)
   render(judge(course.requirements, lessons, day), [])
 }
 
