@@ -10,6 +10,7 @@ const skills: List<Text> = ["merging", "parking", "hill start"]
 const kinds: List<Text> = ["weather", "road", "light", "traffic", "speed", "slope"]
 const today = Date { year: 2024, month: 3, day: 2 }
 const days_logged = 8
+const days_since = 3  // How far past `today` the lessons go when it's looked back to.
 const week_from_today: List<Text> = ["sat", "sun", "mon", "tue", "wed", "thu", "fri"]
 
 // `road` has a cell for each condition column. There are few values, so that they often match.
@@ -36,19 +37,33 @@ fn draw_student(edit rng: Rng) -> Student {
   }
 
   for _ in 0..rng.below(25) {
-    // A lesson is mostly in the conditions of some requirement, and often misses by just one.
-    aim = needs[rng.below(needs.size)]
-    log.push(Record {
-      age: rng.below(days_logged),
-      skill: aim.skill,
-      road: aim.road.map(cell => {
-        if rng.chance(0.8) { cell } else { pick(edit rng, ["", "good", "poor", "good, or not"]) }
-      }),
-      outcome: if rng.chance(0.8) { "alone" } else { pick(edit rng, ["prompted", "failed"]) },
-    })
+    age = rng.below(days_logged)
+    log.push(draw_record(edit rng, needs, age))
   }
 
   Student { kinds: copy kinds[..columns], needs, log }
+}
+
+fn draw_record(edit rng: Rng, needs: [Need], age: Int) -> Record {
+  // A lesson is mostly in the conditions of some requirement, and often misses by just one.
+  aim = needs[rng.below(needs.size)]
+  Record {
+    age,
+    skill: aim.skill,
+    road: aim.road.map(cell => {
+      if rng.chance(0.8) { cell } else { pick(edit rng, ["", "good", "poor", "good, or not"]) }
+    }),
+    outcome: if rng.chance(0.8) { "alone" } else { pick(edit rng, ["prompted", "failed"]) },
+  }
+}
+
+// They can be anywhere in the file, and their ages are negative.
+fn add_later_lessons(edit rng: Rng, edit student: Student) {
+  for _ in 0..rng.between(1, 8) {
+    age = -rng.between(1, days_since)
+    record = draw_record(edit rng, student.needs, age)
+    student.log.insert(rng.below(student.log.size + 1), record)
+  }
 }
 
 fn draw_booking(edit rng: Rng) -> Booked {
@@ -160,12 +175,13 @@ fn Student.days_shown(self, need: Need, ahead: Int = 0) -> Int {
 }
 
 fn Student.remark(self, need: Need, record: Record) -> Text {
+  if record.age < 0 { return "later, not judged" }
   if record.age > need.window { return "too old" }
   if record.outcome == "failed" { return "restarts the count" }
   if record.outcome == "prompted" { return "had help" }
   if @lacks(need, record.road) != "" { return "lacks {@lacks(need, record.road)}" }
 
-  same_skill = @log.filter(other => other.skill == need.skill)
+  same_skill = @log.filter(other => other.skill == need.skill and other.age >= 0)
   failures = same_skill.filter(other => other.outcome == "failed" and other.age <= record.age)
   if failures.min_by(failure => failure.age) is some(latest) {
     return "undone by the failure on {date_of(latest)}"
@@ -189,13 +205,14 @@ fn Student.evidence(self, need: Need) -> Text {
   records = @log.filter(record => record.skill == need.skill)
   if records.is_empty() { text.add("    no lessons recorded\n") }
 
-  in_full = records.filter(record => record.age <= need.window or record.outcome == "failed")
-  expired = records.filter(record => not in_full.has(record)).map(record => "{record.line}")
+  in_full = records.filter(record => 0 <= record.age <= need.window or record.outcome == "failed")
+  listed = records.filter(record => not in_full.has(record))
+  expired = listed.filter(record => record.age > 0).map(record => "{record.line}")
   if expired.size == 1 { text.add("    too old: line {expired[0]}\n") }
   if expired.size > 1 { text.add("    too old: lines {expired.join(", ")}\n") }
 
   var rows = List<List<Text>>()
-  for age in reverse 0..days_logged {
+  for age in reverse -days_since..days_logged {
     for record in in_full.filter(each => each.age == age) {
       road = record.road.filter(is_named).join(", ")
       rows.push([
@@ -209,6 +226,10 @@ fn Student.evidence(self, need: Need) -> Text {
   }
 
   for line in unicode.format_table(rows, []).lines() { text.add("    {line}\n") }
+
+  later = listed.filter(record => record.age < 0).map(record => "{record.line}")
+  if later.size == 1 { text.add("    later: line {later[0]}\n") }
+  if later.size > 1 { text.add("    later: lines {later.join(", ")}\n") }
   text
 }
 
@@ -290,7 +311,13 @@ fn Student.expected(self, booked: Booked? = none) -> CommandResult {
 
   ready = judged.filter(skill => not unmet.any(need => need.skill == skill))
   var stdout: Text = if unmet.is_empty() { "READY" } else { "NOT READY" }
-  stdout.add(" on {today}: {ready.size} of {count_of(judged.size, "skill")} ready\n\n")
+  stdout.add(" on {today}: {ready.size} of {count_of(judged.size, "skill")} ready\n")
+  later = @log.count(record => record.age < 0)
+  if later > 0 {
+    stdout.add("Looking back: {count_of(later, "later lesson")} not judged\n")
+  }
+
+  stdout.add("\n")
   if not ready.is_empty() { stdout.add("Ready: {ready.join(", ")}\n") }
   if not unmet.is_empty() { stdout.add("Still to show alone:\n") }
   for need in unmet {
@@ -328,18 +355,64 @@ test "the whole report and the exit code match the model" (seed: u64) with scena
   })
 }
 
+// Returns the lines that give a verdict or a count, which are all but the citations and the notice.
+fn verdicts(ended: CommandResult) -> List<Text> {
+  ended.stdout.lines()
+    .filter(line => not line.starts_with("    ") and not line.starts_with("Looking back"))
+    .map(line => "{line}")
+}
+
+test "looking back matches the model, and gives the verdict of the time" (seed: u64)
+    with scenarios {
+  var rng = random.new(seed)
+  scenarios.run(main.main, autostart: false, () => {
+    for _ in 0..10 {
+      var student = draw_student(edit rng)
+      write_requirements(edit rng, student)
+      write_lessons(edit rng, edit student)
+      at_the_time = run_command("log needs --on {today}")
+
+      add_later_lessons(edit rng, edit student)
+      write_lessons(edit rng, edit student)
+      looking_back = run_command("log needs --on {today}")
+      expect looking_back == student.expected()
+      expect looking_back.exit_code == at_the_time.exit_code
+      expect verdicts(looking_back) == verdicts(at_the_time)
+    }
+  })
+}
+
 test "the students that are drawn reach every kind of line" {
   var rng = random.new(1), reports = ""
   for _ in 0..50 {
     var student = draw_student(edit rng)
+    add_later_lessons(edit rng, edit student)
     for at, edit record in student.log { record.line = at + 2 }
     reports.add(student.expected().stdout)
   }
 
   phrases = [
-    "\nREADY on", "NOT READY on", "1 of 2 skills", "2 more days", "Not required", "slope: good",
-    "no lessons", "too old: lines", "restarts", "had help", "lacks", "undone", "also prompted",
-    "already counts", "alone  counts", "failed  too old",
+    "\nREADY on",
+    "NOT READY on",
+    "1 of 2 skills",
+    "2 more days",
+    "Not required",
+    "slope: good",
+    "no lessons",
+    "too old: lines",
+    "restarts",
+    "had help",
+    "lacks",
+    "undone",
+    "also prompted",
+    "already counts",
+    "alone  counts",
+    "failed  too old",
+    "1 later lesson not",
+    "2 later lessons",
+    "later: line ",
+    "later: lines",
+    "failed  later, not judged",
   ]
   expect phrases.filter(phrase => not reports.contains(phrase)) == []
 }

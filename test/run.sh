@@ -48,6 +48,18 @@ expect_exit 1 lessons.csv needs.csv --on 2020-03-10
 grep -qx '    too old: line 2' out
 [ "$(grep -c '  2019-03-02  dusk  failed  too old$' out)" = 200000 ]
 
+# Looking back past 200,000 lessons, each failure has its own row and the rest share one line.
+{
+  echo date,skill,light,outcome
+  yes 2020-03-11,merging,dark,prompted | head -n 100000
+  yes 2020-03-12,merging,dusk,failed | head -n 100000
+  printf '2020-03-01,merging,dark,alone\n2020-03-02,merging,dark,alone\n'
+} > lessons.csv
+expect_exit 0 lessons.csv needs.csv --on 2020-03-10
+expect_text out 'Looking back: 200,000 later lessons not judged'
+[ "$(grep -c '  2020-03-12  dusk  failed  later, not judged$' out)" = 100000 ]
+[ "$(tail -n 1 out)" = "    later: lines $(seq -s ', ' 2 100001)" ]
+
 # A year of test days is tried for each of 10,000 requirements, and only the last day suits them all.
 {
   echo skill,light,times,within_days
@@ -61,5 +73,6 @@ expect_text out 'not met; needs 366 more days but has 1 usable lesson day'
 expect_text out 'Next possible test: 2021-03-10'
 
 expect_exit 0 --help
+expect_text out 'looks back'
 expect_text out '--test DATE'
 expect_text out '--days DAYS'
