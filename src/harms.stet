@@ -5,6 +5,7 @@ import ./records { Condition, Lesson, Requirement }
 import ./rules { assess, demonstrates }
 import ./sheet { Row }
 import ./syllabus
+import ./verdict { judge }
 
 // In terms of the files' own cells: a row only counts if it says "alone", and repeats every
 // condition that the requirement's row asks for.
@@ -86,6 +87,57 @@ pub proof fn waiting_never_adds(
     <= assess(requirement, lessons, today).counted.size
 
   no_new_day(requirement, lessons, today, lessons, later)
+}
+
+// Each lesson up to `today` is among the others too, though perhaps on another line.
+spec fn keeps_the_past(lessons: [Lesson], others: [Lesson], today: Date) -> Bool {
+  every lesson in lessons {
+    lesson.date > today or any other in others {
+      other.date == lesson.date
+        and other.skill == lesson.skill
+        and other.conditions == lesson.conditions
+        and other.outcome == lesson.outcome
+    }
+  }
+}
+
+// Lessons after the day judged neither raise nor lower a count, however they went, and wherever
+// they are in the file.
+pub proof fn later_lessons_change_no_count(
+  requirement: Requirement,
+  before: [Lesson],
+  after: [Lesson],
+  today: Date,
+) {
+  require keeps_the_past(before, after, today), keeps_the_past(after, before, today)
+
+  claim assess(requirement, after, today).counted.size
+    == assess(requirement, before, today).counted.size
+
+  no_new_day(requirement, before, today, after, today)
+  no_new_day(requirement, after, today, before, today)
+}
+
+// So they never change that day's verdict, on the student or on any skill.
+pub proof fn later_lessons_change_no_verdict(
+  requirements: [Requirement],
+  before: [Lesson],
+  after: [Lesson],
+  today: Date,
+  skill: Text,
+) {
+  require keeps_the_past(before, after, today), keeps_the_past(after, before, today)
+
+  spec at_the_time = judge(requirements, before, today)
+  spec looking_back = judge(requirements, after, today)
+  claim looking_back.is_ready() == at_the_time.is_ready()
+  claim looking_back.is_ready_in(skill) == at_the_time.is_ready_in(skill)
+
+  prove every at in 0..requirements.size {
+    looking_back.assessments[at].counted.size == at_the_time.assessments[at].counted.size
+  } by {
+    later_lessons_change_no_count(requirements[at], before, after, today)
+  }
 }
 
 // A count can only rise if some day has a demonstration that didn't have one before.

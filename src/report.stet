@@ -7,7 +7,7 @@ import ./outlook { Outlook, Prospect }
 import ./plan { Plan }
 import ./records { Condition, Lesson, Requirement }
 import ./rules { Assessment, Reason }
-import ./verdict { Verdict }
+import ./verdict { Verdict, judge }
 
 // The claims use this in place of `is_met`, so that one slip can't change both.
 spec fn falls_short(assessment: Assessment) -> Bool {
@@ -212,6 +212,21 @@ pub proof fn nothing_is_hidden(requirement: Requirement, lessons: [Lesson], toda
   }
 
   claim every lesson in cited.later { lesson.date > today }
+}
+
+// With no lesson after the day judged, nothing is counted, listed or remarked on as later.
+pub proof fn only_later_lessons_look_back(
+  requirements: [Requirement],
+  requirement: Requirement,
+  lessons: [Lesson],
+  today: Date,
+) {
+  require every lesson in lessons { lesson.date <= today }
+
+  spec assessment = rules.assess(requirement, lessons, today)
+  claim judge(requirements, lessons, today).later_lessons == 0
+  claim cite(assessment).later.size == 0
+  claim every entry in assessment.set_aside { entry.reason != :not_yet_happened }
 }
 
 fn evidence(assessment: Assessment) -> List<Text> {
