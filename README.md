@@ -42,6 +42,30 @@ that requirement's window.
 Without `--on`, it judges today. It exits with 0 for ready, 1 for not ready, 2 for files or options
 that it can't use, and 3 if the report couldn't be written.
 
+## Looking back
+`--on` a past day shows how things stood then, from the whole file. The lessons that the student has
+had since play no part in the verdict, however they went. A lesson on the day itself is judged as
+usual. With `--on 2025-10-15`, the report above has these lines:
+
+```text
+NOT READY on 2025-10-15: 0 of 2 skills ready
+Looking back: 7 later lessons not judged
+...
+parking: NEEDS PRACTICE
+  Not met (any conditions): shown on 0 days, needs 2 within 60 days
+    too old: line 3
+    line 4  2025-10-20  daylight, dry  failed  later, not judged
+    later: lines 5, 8
+```
+
+`Looking back` counts every later row, including repeats and skills that aren't required. Later
+`alone` and `prompted` lessons are listed by line number, in the file's order. A later failure keeps
+its full row, so that you can check its date. Each of those two lines is left out if it has nothing
+to say.
+
+The whole file still has to be clear, and no lesson may be dated after today. A plan has to start
+from the latest records, so with `--test` a lesson after the day judged is refused.
+
 ## Planning up to a test
 `--test DATE` adds a plan after the summary, for a test from today to 365 days ahead. `--days` gives
 the student's weekly lesson days, from `mon` to `sun`, and the default is all seven. Their case,
@@ -105,6 +129,7 @@ date,skill,light,weather,outcome
 ```
 
 ## What counts
+Only the lessons up to the day judged play a part, and "ago" is counted from that day.
 - A success counts if it was `alone`, in the required conditions, and at most `within_days` days ago.
 - A requirement counts each day once, and not at all if that skill was also prompted that day.
 - A failure, in any conditions, restarts all of that skill's counts from the next day.
@@ -142,7 +167,8 @@ and not one that panics or runs out of memory.
   has that row's skill, numbers and conditions, from every condition column (src/syllabus.stet).
 - Each row of the lessons is one lesson, with that row's line number, date, skill, outcome and
   conditions. None has an unknown skill, or a date that's too late or a century old, and no column
-  is missing or unknown (src/logbook.stet).
+  is missing or unknown (src/logbook.stet). Too late is after today, or with `--test`, after the day
+  judged too (src/main.stet).
 
 These proofs take Stet's libraries as they are, for splitting a line into cells, ignoring case and
 spaces, and reading dates and numbers.
@@ -159,6 +185,8 @@ spaces, and reading dates and numbers.
   count is ever raised by adding prompted or failed records, or by waiting without a new lesson. Nor
   is it raised by entering a record again with the same date, skill and conditions, whatever the
   outcome (src/harms.stet).
+- Lessons after the day judged never change a count, or the verdict on a skill or on the student,
+  however they went and wherever they are in the file (src/harms.stet).
 
 **Planning.** It's proved that:
 - The plan is for the test date that was given, which is from today to 365 days ahead
@@ -177,25 +205,28 @@ That's proved of the plan's dates and numbers. Putting them into words is only t
   Not met agree with those verdicts. "Still to show alone" has a line for just the requirements that
   aren't met, each naming its skill (src/report.stet). That's proved of the report's lines. Joining
   them and replacing control characters is only tested.
-- Under each requirement, every lesson in its skill is given either a row or a place in the "too old"
-  list, exactly once. Only a lesson that's outside the window goes in the list, and never a failure.
-  A row's cells have its lesson's line number and date, and say whether it failed (src/report.stet).
-  Turning the rows and the list into lines of text is only tested.
+- The "Looking back" line is directly under the headline, just when there are lessons after the day
+  judged, and it counts them all (src/verdict.stet, src/report.stet).
+- Under each requirement, every lesson in its skill is given a row, or a place in the "too old" or
+  the "later" list, exactly once. Only a lesson that's older than the window goes in the first list,
+  and only one after the day judged in the second. A failure goes in neither. A row's cells have its
+  lesson's line number and date, and say whether it failed (src/report.stet). Turning the rows and
+  the lists into lines of text is only tested.
 - A plan only adds its own lines, after the summary and any "Not required" line (src/report.stet).
 - The command judges all that it read from the two files, on the day that was asked for, and prints
   just that report, with any plan. It then exits with 0 if the student is ready and 1 if not, whatever
   the plan says. Apart from `--help`, nothing else exits with 0 (src/main.stet).
 
 **Only tested:**
-- The order and layout of the rows and the "too old" list, the rest of each row's cells, and that
-  every old success goes in that list.
+- The order and layout of the rows and the two lists, the rest of each row's cells, and that every
+  old or later success goes in its list.
 - The days and conditions that are printed for a requirement, "no lessons recorded", and the "Not
   required" list.
 - That valid options and files are accepted as a whole, the refusals that aren't named above, and their messages.
 - Finding today's date and refusing an unknown time zone, and the exit codes 2 and 3.
 
 One test compares the whole report and the exit code with a separate model of the rules, on generated
-files of varied layouts, with and without a plan (src/whole_report.tests).
+files of varied layouts, with and without a plan or later lessons (src/whole_report.tests).
 
 **Checked at run time:** that a cell is only looked up in a column that exists, and the usual guards
 on indexes and arithmetic. A bug there would stop the command with no verdict.
