@@ -158,27 +158,27 @@ merging: READY
 
 ## What's proved, and what's tested
 The proofs hold for files of any size, with any number of columns. They cover the runs that finish,
-and not one that panics or runs out of memory.
+and not one that panics or runs out of memory. They also assume that both files were accepted: one
+unclear record means no verdict, even if it's dated after the day judged.
 
-**Reading.** If the files are accepted, it's proved that:
+**Reading.** It's proved that:
 - Every line with more than spaces, commas and quotes is read, and each cell is taken under its own
   heading (src/sheet.stet).
 - Each row of the requirements is a requirement unless it says 0 times, and there are no others. It
   has that row's skill, numbers and conditions, from every condition column (src/syllabus.stet).
 - Each row of the lessons is one lesson, with that row's line number, date, skill, outcome and
-  conditions. None has an unknown skill, or a date that's too late or a century old, and no column
-  is missing or unknown (src/logbook.stet). Too late is after today, or with `--test`, after the day
-  judged too (src/main.stet).
+  conditions. No column is missing or unknown (src/logbook.stet).
+- No lesson has an unknown skill, is a century old, or is dated after today. With `--test`, none is
+  after the day judged either (src/logbook.stet, src/main.stet).
 
 These proofs take Stet's libraries as they are, for splitting a line into cells, ignoring case and
 spaces, and reading dates and numbers.
 
 **Judging.** It's proved that:
-- The days that count are exactly those that the first three rules above allow, each counted once
-  (src/rules.stet).
-- For each requirement, every lesson in its skill is either counted or set aside, just once, and the
-  reason for setting it aside is true (src/rules.stet). Which is given, when several are true, is
-  only tested.
+- The days that count are exactly those that the first three rules under "What counts" allow, each
+  counted once (src/rules.stet).
+- For each requirement, every lesson in its skill is either counted or set aside for a true reason,
+  just once (src/rules.stet). The remark that's printed beside it is only tested.
 - A skill, and the student, is judged ready exactly when each of its requirements has enough such
   days (src/verdict.stet).
 - A row only counts if it says `alone` and has every condition that the requirement's row names. No
@@ -190,7 +190,7 @@ spaces, and reading dates and numbers.
 
 **Planning.** It's proved that:
 - The plan is for the test date that was given, which is from today to 365 days ahead
-  (src/booking.stet, src/main.stet). Reading the names in `--days` is only tested.
+  (src/booking.stet, src/main.stet).
 - Each requirement's `met until` date, missing days and usable days are just as described above. So
   are the choice of heading, the `Ready until` date and the next possible test (src/plan.stet).
 - Successes alone, in the required conditions, on any N of the usable days meet the requirement on
@@ -198,31 +198,35 @@ spaces, and reading dates and numbers.
   it's out of reach, nothing on the student's lesson days can meet it. It lasts exactly when no more
   lessons are needed (src/reliance.stet).
 
-That's proved of the plan's dates and numbers. Putting them into words is only tested.
+Those proofs take the student's weekly lesson days as given. Reading them from `--days`, and using
+all seven without it, is only tested.
 
 **Reporting.** It's proved that:
 - The headline, the count of ready skills, the "Ready:" line and each READY, NEEDS PRACTICE, Met and
   Not met agree with those verdicts. "Still to show alone" has a line for just the requirements that
-  aren't met, each naming its skill (src/report.stet). That's proved of the report's lines. Joining
-  them and replacing control characters is only tested.
+  aren't met, each naming its skill (src/report.stet).
 - The "Looking back" line is directly under the headline, just when there are lessons after the day
   judged, and it counts them all (src/verdict.stet, src/report.stet).
 - Under each requirement, every lesson in its skill is given a row, or a place in the "too old" or
-  the "later" list, exactly once. Only a lesson that's older than the window goes in the first list,
-  and only one after the day judged in the second. A failure goes in neither. A row's cells have its
-  lesson's line number and date, and say whether it failed (src/report.stet). Turning the rows and
-  the lists into lines of text is only tested.
+  the "later" list, exactly once. Nothing is listed as too old or later unless it is. A failure
+  always gets a row. A row has its lesson's line number and date, and says whether it failed
+  (src/report.stet).
 - A plan only adds its own lines, after the summary and any "Not required" line (src/report.stet).
 - The command judges all that it read from the two files, on the day that was asked for, and prints
   just that report, with any plan. It then exits with 0 if the student is ready and 1 if not, whatever
   the plan says. Apart from `--help`, nothing else exits with 0 (src/main.stet).
 
 **Only tested:**
-- The order and layout of the rows and the two lists, the rest of each row's cells, and that every
-  old or later success goes in its list.
-- The days and conditions that are printed for a requirement, "no lessons recorded", and the "Not
-  required" list.
-- That valid options and files are accepted as a whole, the refusals that aren't named above, and their messages.
+- Turning the report into text: printing the rows and the two lists in order, joining the lines, and
+  replacing control characters.
+- All of the plan's text. Its dates, numbers and choice of heading are proved as they're worked out,
+  and not as they're printed.
+- A row's conditions, whether it says `alone` or `prompted`, and its remark, such as `counts` or
+  `had help`. Also that an old or later success goes in its list, and not in a row.
+- The numbers and conditions that are printed for a requirement, as in "shown on 1 day, needs 2" and
+  "on 1 more day". Also "no lessons recorded" and the "Not required" list.
+- Reading the command line, and that valid options and files are accepted.
+- The refusals that aren't named above, and every refusal's message.
 - Finding today's date and refusing an unknown time zone, and the exit codes 2 and 3.
 
 One test compares the whole report and the exit code with a separate model of the rules, on generated
