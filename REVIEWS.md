@@ -44,3 +44,49 @@ and has dark successes alone on 2025-03-01 and 2025-03-05.
 6. **An unclear later lesson stops looking back.** Adding `faild`, or an unlisted skill, on
    2025-06-01 gives no verdict on 2025-03-10, and exit code 2. NOTES.md chose this, and it's the safe
    side, but the ticket says that later lessons play no part in the verdict.
+
+## 2027-01-06, at 099e71b (a second look, where the review above didn't go)
+No bug found.
+
+### What was tried
+All of it was run on the built program.
+- The printed text that's only tested. For 2,000 generated students, the whole report matched a new
+  model byte for byte, including each remark and the columns' alignment. Names had accents, wide
+  characters, commas and quotes, or resembled the program's own words, such as a skill called `failed`.
+- The same students against the build from before looking back (019b4a6). With no later lessons, or
+  with `--test`, the output and exit code were identical. A future `--on` agreed too.
+- Taking the plan at its word. Adding the lessons that it asked for gave READY on the test day (1,254
+  plans), moving to `Next possible test` was in reach (464), and `Ready until` was the last ready day
+  (452).
+- The command line: missing, empty, repeated and misspelt options, odd dates and day names, odd file
+  names, and closed or full streams. Each refusal said what was at fault. The one oddity is that
+  `--help` to a full disk exits with 101, which README.md doesn't list.
+- A failure placed after an odd line break, a Ctrl-Z or a `#`, other separators, and odd spellings of
+  `times`. No failure was lost. A file that's replaced by renaming during 300 runs always gave
+  the right verdict.
+- Other shapes of large input: 5,000 skills with a plan (4.2 s, the slowest), 500 conditions, 16,384
+  columns, a million blank rows, 500,000 bad rows, and cells of megabytes.
+- Today's date in 599 named time zones. All were right except `TZ=localtime`, which is refused.
+
+### For the owner to decide
+These are new, and aren't bugs. Items 7 to 10 can give a READY that you might not want. Unless it
+says otherwise, each starts from the same student and requirement as above.
+
+7. **A misspelt skill can hide a failure, if you follow the refusal's advice.** A failure on
+   2025-03-07 entered as `merge` is refused with "Correct it, or list it in the requirements with 0
+   times". Once `merge` is listed, the student is READY, and the only trace is `Not required: merge`.
+   The failure's date and line aren't shown. Should failures in such skills be printed?
+8. **A row with 0 times leaves no trace if its skill has another row.** With `merging,any,2,60` and a
+   slip of `merging,dark,0,60`, two daylight drives give READY. Nothing mentions the dark, and there's
+   no `Not required` line. The row's `within_days` isn't checked either, so `banana` passes. Should 0
+   times be refused for a skill that's also required?
+9. **Two students in one file are pooled.** A `student` column is refused, but once it's added to the
+   requirements as a blank column, it's a road condition. One success by `amy` and one by `bob` then
+   give READY. Both names are shown in the rows.
+10. **Recent prompts don't weigh against earlier successes.** With prompted dark merges on
+    2025-03-06, 03-08 and 03-10, the student is READY, and a plan for 03-20 says `EVIDENCE LASTS`. The
+    rows show that she needed help on her last three tries, but the summary doesn't.
+11. **Two spellings that look the same may not match.** This errs on the safe side. A pasted `dark`
+    that ends in an invisible mark (U+200B or U+200E) is printed as `dark  alone  lacks light: dark`.
+    And though README.md says that case doesn't matter, it follows Unicode's default rules, so the
+    Turkish `KARANLIK` doesn't meet `karanlık`.
