@@ -99,6 +99,7 @@ test "a skill with just an old failure has a lesson recorded" with scenarios {
       hill start (light: dark) on 1 more day
       parking (any conditions) on 1 more day
     Not required: cockpit drill
+      cockpit drill failed on 2024-06-03 (line 3)
 
     hill start: NEEDS PRACTICE
       Not met (light: dark): shown on 0 days, needs 1 within 60 days
