@@ -214,6 +214,25 @@ pub proof fn nothing_is_hidden(requirement: Requirement, lessons: [Lesson], toda
   claim every lesson in cited.later { lesson.date > today }
 }
 
+// Nor can a failure hide by having no requirement. It has a row under one, or a line of its own.
+pub proof fn every_failure_is_shown(
+  requirements: [Requirement],
+  lessons: [Lesson],
+  today: Date,
+  not_required: [Text],
+  planned: Plan?,
+  failure: Lesson,
+) {
+  require lessons.has(failure), failure.outcome == :failed
+
+  spec verdict = judge(requirements, lessons, today)
+  spec own_line = "  {failure.skill} failed on {failure.date} (line {failure.line})"
+  claim report_lines(verdict, not_required, planned).has(own_line)
+    or any assessment in verdict.assessments {
+      any row in cite(assessment).rows { row.lesson == failure }
+    }
+}
+
 // With no lesson after the day judged, nothing is counted, listed or remarked on as later.
 pub proof fn only_later_lessons_look_back(
   requirements: [Requirement],

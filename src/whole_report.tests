@@ -326,6 +326,14 @@ fn Student.expected(self, booked: Booked? = none) -> CommandResult {
   }
 
   if not optional.is_empty() { stdout.add("Not required: {optional.join(", ")}\n") }
+  for age in reverse -days_since..days_logged {
+    for record in @log {
+      if record.age == age and record.outcome == "failed" and optional.has(record.skill) {
+        stdout.add("  {record.skill} failed on {date_of(record)} (line {record.line})\n")
+      }
+    }
+  }
+
   if booked is some(given) { stdout.add(@plan(given)) }
   for skill in judged {
     stdout.add("\n{skill}: {if ready.has(skill) { "READY" } else { "NEEDS PRACTICE" }}\n")
@@ -397,6 +405,7 @@ test "the students that are drawn reach every kind of line" {
     "1 of 2 skills",
     "2 more days",
     "Not required",
+    " failed on ",
     "slope: good",
     "no lessons",
     "too old: lines",
