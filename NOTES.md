@@ -17,7 +17,8 @@ None.
    lessons behind it.
 8. A requirement counts each day once, and not at all if that skill was also prompted that day.
 9. Under each requirement, every failure in its skill is shown with its date, however old it is,
-   and even if it came after the day judged.
+   and even if it came after the day judged. So is every failure in a skill that isn't required,
+   under the `Not required` line, where it changes no verdict.
 10. Under each requirement, every lesson in its skill is cited exactly once, either by a row or by
     its number.
 11. The plan can be relied on. Successes alone, in the required conditions, on any N of the usable

@@ -39,6 +39,15 @@ Under each requirement, every lesson in its skill is cited once. Old `alone` and
 are listed by line number. A failure always gets a full row, with the remark `too old` if it's outside
 that requirement's window.
 
+Every failure in a skill that isn't required gets a line under `Not required`, sorted by date and
+then by line. That includes repeats, old failures and those after the day judged. They change no
+verdict, so check that none is a required skill that was misspelt:
+
+```text
+Not required: merge
+  merge failed on 2025-03-07 (line 4)
+```
+
 Without `--on`, it judges today. It exits with 0 for ready, 1 for not ready, 2 for files or options
 that it can't use, and 3 if the report couldn't be written.
 
@@ -211,7 +220,10 @@ all seven without it, is only tested.
   the "later" list, exactly once. Nothing is listed as too old or later unless it is. A failure
   always gets a row. A row has its lesson's line number and date, and says whether it failed
   (src/report.stet).
-- A plan only adds its own lines, after the summary and any "Not required" line (src/report.stet).
+- Every failure in the lessons has such a row, or else a line in the report with its skill, date and
+  line number. Just the failures in skills that aren't required get those lines (src/verdict.stet,
+  src/report.stet). Their order, and that each comes only once, are only tested.
+- A plan only adds its own lines, after the summary and any "Not required" lines (src/report.stet).
 - The command judges all that it read from the two files, on the day that was asked for, and prints
   just that report, with any plan. It then exits with 0 if the student is ready and 1 if not, whatever
   the plan says. Apart from `--help`, nothing else exits with 0 (src/main.stet).

@@ -26,11 +26,17 @@ fn report_lines(verdict: Verdict, not_required: [Text], planned: Plan?) -> List<
   claim result
     == summary(verdict)
       + (if not_required.size > 0 { ["Not required: {not_required.join(", ")}"] } else { [] })
+      + verdict.unrequired_failures.map(failure => failure_line(failure))
       + (if planned is some(given) { plan_lines(given) } else { [] })
       + verdict.skills().flat_map(skill => section(verdict, skill))
 
+  claim every failure in verdict.unrequired_failures {
+    result.has("  {failure.skill} failed on {failure.date} (line {failure.line})")
+  }
+
   var lines = summary(verdict)
   if not not_required.is_empty() { lines.push("Not required: {not_required.join(", ")}") }
+  lines.append(verdict.unrequired_failures.map(failure => failure_line(failure)))
   if planned is some(given) { lines.append(plan_lines(given)) }
 
   lines + verdict.skills().flat_map(skill => section(verdict, skill))
@@ -76,6 +82,10 @@ fn shortfall(assessment: Assessment) -> Text {
   requirement = assessment.requirement
   days = (requirement.times - assessment.counted.size).with_noun("more day")
   "  {requirement.skill} ({describe(requirement.conditions)}) on {days}"
+}
+
+fn failure_line(failure: Lesson) -> Text {
+  "  {failure.skill} failed on {failure.date} (line {failure.line})"
 }
 
 table headline_for(prospect: Prospect) -> Str {
@@ -227,10 +237,18 @@ pub proof fn every_failure_is_shown(
 
   spec verdict = judge(requirements, lessons, today)
   spec own_line = "  {failure.skill} failed on {failure.date} (line {failure.line})"
-  claim report_lines(verdict, not_required, planned).has(own_line)
-    or any assessment in verdict.assessments {
-      any row in cite(assessment).rows { row.lesson == failure }
-    }
+  spec judged = verdict.assessments.find_where(each => each.requirement.skill == failure.skill)
+  claim if judged is some(at) {
+    any row in cite(verdict.assessments[at]).rows { row.lesson == failure }
+  }
+
+  claim if judged is none { report_lines(verdict, not_required, planned).has(own_line) }
+
+  if judged is some(at) {
+    nothing_is_hidden(requirements[at], lessons, today)
+  } else {
+    prove verdict.unrequired_failures.has(failure)
+  }
 }
 
 // With no lesson after the day judged, nothing is counted, listed or remarked on as later.

@@ -7,6 +7,7 @@ pub data Verdict {
   today: Date,
   assessments: List<Assessment>,
   later_lessons: Size,  // How many lessons, in any skill, came after `today` and weren't judged.
+  unrequired_failures: List<Lesson>,  // No assessment cites these, and they change no verdict.
 }
 
 pub fn judge(requirements: [Requirement], lessons: [Lesson], today: Date) -> Verdict {
@@ -16,12 +17,30 @@ pub fn judge(requirements: [Requirement], lessons: [Lesson], today: Date) -> Ver
   }
 
   claim result.later_lessons == lessons.count(lesson => lesson.date > today)
+  claim result.unrequired_failures == find_unrequired_failures(requirements, lessons)
 
   Verdict {
     today,
     assessments: requirements.map(requirement => rules.assess(requirement, lessons, today)),
     later_lessons: lessons.count(lesson => lesson.date > today),
+    unrequired_failures: find_unrequired_failures(requirements, lessons),
   }
+}
+
+// Returns the failures in skills that have no requirement, sorted by date and then by line.
+fn find_unrequired_failures(requirements: [Requirement], lessons: [Lesson]) -> List<Lesson> {
+  claim every lesson: Lesson {
+    result.has(lesson)
+      == (lessons.has(lesson)
+        and lesson.outcome == :failed
+        and every requirement in requirements { requirement.skill != lesson.skill })
+  }
+
+  required = Set.of(requirements.map(requirement => requirement.skill))
+  var failures =
+    lessons.filter(lesson => lesson.outcome == :failed and not required.has(lesson.skill))
+  failures.sort_by(lesson => (lesson.date, lesson.line))
+  failures
 }
 
 // Returns the required skills, in the order in which the instructor first named them.

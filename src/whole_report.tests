@@ -367,6 +367,7 @@ test "the whole report and the exit code match the model" (seed: u64) with scena
 fn verdicts(ended: CommandResult) -> List<Text> {
   ended.stdout.lines()
     .filter(line => not line.starts_with("    ") and not line.starts_with("Looking back"))
+    .filter(line => not line.contains(" failed on "))
     .map(line => "{line}")
 }
 

@@ -60,6 +60,17 @@ expect_text out 'Looking back: 200,000 later lessons not judged'
 [ "$(grep -c '  2020-03-12  dusk  failed  later, not judged$' out)" = 100000 ]
 [ "$(tail -n 1 out)" = "    later: lines $(seq -s ', ' 2 100001)" ]
 
+# Each of 200,000 failures in a skill that isn't required has its own line, with the earliest first.
+echo merge,,0, >> needs.csv
+{
+  echo date,skill,light,outcome
+  yes 2020-03-07,merge,dark,failed | head -n 199999
+  echo 2019-03-07,merge,dark,failed
+} > lessons.csv
+expect_exit 1 lessons.csv needs.csv --on 2020-03-10
+[ "$(grep -c '^  merge failed on ' out)" = 200000 ]
+[ "$(grep -m 1 '^  merge failed on ' out)" = '  merge failed on 2019-03-07 (line 200001)' ]
+
 # A year of test days is tried for each of 10,000 requirements, and only the last day suits them all.
 {
   echo skill,light,times,within_days
