@@ -69,3 +69,19 @@ test "repeated, old and later failures that aren't required are all shown, in or
     """
   expect_result(needs, log, CommandResult { stdout })
 }
+
+fn refused(message: Str) -> CommandResult {
+  CommandResult {
+    exit_code: 2,
+    stderr: "readiness: {message}\nreadiness: no verdict until that's put right\n",
+  }
+}
+
+test "a night requirement that's mistyped as 0 times is refused, in either order" with scenarios {
+  (rows, line) =
+    each(("merging,any,2,60\nmerging,dark,0,60", 3), ("merging,dark,0,60\nmerging,any,2,60", 2))
+  message = "needs: line {line}: this says 0 times, but another row requires \"merging\". "
+    + "Correct the times, or remove this row"
+  log = night_log.replace("dark", "daylight")
+  expect_result("skill,light,times,within_days\n{rows}\n", log, refused(message))
+}

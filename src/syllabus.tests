@@ -42,3 +42,15 @@ test "a requirement that's unclear or can't be met is refused" {
   expect problems_in_row("parking,4,2")
     == ["2: 4 times can't fit within 2 days, since each day counts once"]
 }
+
+test "each row with 0 times in a required skill is named, along with any other problems" {
+  clash =
+    `this says 0 times, but another row requires "merging". Correct the times, or remove this row`
+  expect problems_in_row("Merging,00,\nparking,0,\nmerging,1,30\nparking,0,\nmerging,0,30")
+    == ["2: {clash}", "6: {clash}"]
+  expect problems_in_row("merging,0,\nmerging,1,\nparking") == [
+    "2: {clash}",
+    `3: within_days should be a whole number, not ""`,
+    "4: expected 3 cells, but found 1",
+  ]
+}
