@@ -15,6 +15,11 @@ pub data Syllabus {
 }
 
 pub fn Syllabus.not_required(self) -> List<Text> {
+  claim every skill: Text {
+    result.has(skill)
+      == (@skills.has(skill) and every requirement in @requirements { requirement.skill != skill })
+  }
+
   @skills.difference(Set.of(@requirements.map(requirement => requirement.skill))).keys()
 }
 
@@ -72,6 +77,17 @@ pub fn read(text: Str) -> Syllabus {
       any line in file.body {
         file.row_on(line) is some(row) and states(row, result.condition_kinds, requirement)
       }
+    }
+  }
+
+  // No row is silently dropped: it's judged, or its skill is listed as not required.
+  claim if succeeds {
+    sheet.open(text) returns file and every line in file.body {
+      file.row_on(line) is some(row)
+        and row.cells.get("skill") is some(skill)
+        and (result.not_required().has(skill) or any requirement in result.requirements {
+          states(row, result.condition_kinds, requirement)
+        })
     }
   }
 

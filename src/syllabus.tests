@@ -54,3 +54,29 @@ test "each row with 0 times in a required skill is named, along with any other p
     "4: expected 3 cells, but found 1",
   ]
 }
+
+type Skill = merging | parking | reversing
+type FewTimes = Int where 0 <= it <= 2
+
+test "every row is judged, listed as not required, or refused by its line" (
+  rows: List<(Skill, FewTimes)>,
+) {
+  text = "skill,times,within_days\nstopping,1,30\n"
+    + rows.map(((skill, times)) => "{skill.name},{times},30\n").join("")
+  course = read(text) catch e {
+    var clashing = List<Size>()
+    for at, (skill, times) in rows {
+      if times == 0 and rows.any(other => other.0 == skill and other.1 > 0) {
+        clashing.push(at + 3)
+      }
+    }
+
+    expect e.problems.map(problem => problem.line) == clashing
+    return
+  }
+
+  for (skill, times) in rows {
+    is_judged = course.requirements.any(each => each.skill == skill.name and each.times == times)
+    expect is_judged != course.not_required().has(skill.name)
+  }
+}
