@@ -30,6 +30,8 @@ None.
 13. The lessons that a student has had since the day judged never change that day's verdict.
 14. Looking back changes nothing in the report or the exit code for a file with no lesson after the
     day judged.
+15. No row of the requirements is silently dropped: it's judged, or its skill is listed as not
+    required. So a row with 0 times is refused if another row requires its skill.
 
 ## Other rules
 - Today is the date in the machine's time zone. An unknown zone is refused, even with `--on`.

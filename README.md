@@ -117,7 +117,8 @@ the order of columns don't matter.
 **Requirements** has `skill`, `times` and `within_days`. Every other column is a kind of road
 condition, and you choose them: light, weather, road, traffic. A row's conditions have to hold
 together in one lesson, and `any` or a blank accepts anything. A skill is ready when all of its rows
-are met. List a skill that you teach but don't require with 0 times.
+are met. List a skill that you teach but don't require with 0 times. A skill can't have both a
+row with 0 times and a row with more: the file is refused, and each such row with 0 times is named.
 
 ```csv
 skill,light,weather,times,within_days
@@ -175,6 +176,8 @@ unclear record means no verdict, even if it's dated after the day judged.
   heading (src/sheet.stet).
 - Each row of the requirements is a requirement unless it says 0 times, and there are no others. It
   has that row's skill, numbers and conditions, from every condition column (src/syllabus.stet).
+- No row of the requirements is dropped: it's a requirement, or its skill is among those that aren't
+  required (src/syllabus.stet).
 - Each row of the lessons is one lesson, with that row's line number, date, skill, outcome and
   conditions. No column is missing or unknown (src/logbook.stet).
 - No lesson has an unknown skill, is a century old, or is dated after today. With `--test`, none is
@@ -220,6 +223,8 @@ all seven without it, is only tested.
   the "later" list, exactly once. Nothing is listed as too old or later unless it is. A failure
   always gets a row. A row has its lesson's line number and date, and says whether it failed
   (src/report.stet).
+- The "Not required" line lists just the skills that are named but have no requirement
+  (src/syllabus.stet, src/report.stet).
 - Every failure in the lessons has such a row, or else a line in the report with its skill, date and
   line number. Just the failures in skills that aren't required get those lines (src/verdict.stet,
   src/report.stet). Their order, and that each comes only once, are only tested.
@@ -236,7 +241,7 @@ all seven without it, is only tested.
 - A row's conditions, whether it says `alone` or `prompted`, and its remark, such as `counts` or
   `had help`. Also that an old or later success goes in its list, and not in a row.
 - The numbers and conditions that are printed for a requirement, as in "shown on 1 day, needs 2" and
-  "on 1 more day". Also "no lessons recorded" and the "Not required" list.
+  "on 1 more day". Also "no lessons recorded", and the order of the "Not required" list.
 - Reading the command line, and that valid options and files are accepted.
 - The refusals that aren't named above, and every refusal's message.
 - Finding today's date and refusing an unknown time zone, and the exit codes 2 and 3.

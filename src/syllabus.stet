@@ -1,6 +1,6 @@
 // Reads the requirements file.
 import ./records { Condition, Requirement, Times }
-import ./sheet { Row }
+import ./sheet { Row, Sheet }
 
 // Every other column is a kind of road condition.
 const fixed_columns: List<Text> = ["skill", "times", "within_days"]
@@ -107,15 +107,46 @@ pub fn read(text: Str) -> Syllabus {
     fail file.unclear(["a road condition can't be called \"{kind}\""])
   }
 
-  entries = file.read_rows(row => read_entry(row, condition_kinds))
+  required = required_skills(file)
+  entries = file.read_rows(row => read_entry(row, condition_kinds, required))
   prove every at, line in file.body {
     file.row_on(line) is some(row) and is_entry_for(row, condition_kinds, entries[at])
+  }
+
+  prove every entry in entries {
+    match entry {
+      :required(requirement) => required.has(requirement.skill)
+      :not_required(skill) => not required.has(skill)
+    }
   }
 
   (requirements, skills) = gather(entries)
   if requirements.is_empty() { fail file.unclear(["no skill is required"]) }
 
   Syllabus { requirements, skills, condition_kinds }
+}
+
+// Returns the skills that some row asks for at least once. An unclear row is reported later, along
+// with the other rows' problems.
+fn required_skills(file: Sheet) -> Set<Text> {
+  claim every line in file.body {
+    if file.row_on(line) is some(row)
+        and row.cells.get("skill") is some(skill)
+        and number_in(row, "times") is some(times)
+        and times > 0 {
+      result.has(skill)
+    }
+  }
+
+  var skills = Set<Text>()
+  for line in file.body {
+    row = file.row_on(line) else continue
+    if row.cell("times").parse_digits(10) is some(times) and times > 0 {
+      skills.add(row.cell("skill"))
+    }
+  }
+
+  skills
 }
 
 spec fn skill_of(entry: Entry) -> Text {
@@ -160,13 +191,21 @@ spec fn is_entry_for(row: Row, kinds: [Text], entry: Entry) -> Bool {
   }
 }
 
-fn read_entry(row: Row, condition_kinds: [Text]) -> Entry {
+fn read_entry(row: Row, condition_kinds: [Text], required: Set<Text>) -> Entry {
   claim if succeeds { is_entry_for(row, condition_kinds, result) }
+  claim if succeeds and result is :not_required(skill) { not required.has(skill) }
 
   skill = row.cell("skill")
   if skill.is_empty() { fail row.problem("the skill is blank") }
 
-  times = Times.of(read_count(row, "times")) else return :not_required(skill)
+  times = Times.of(read_count(row, "times")) else {
+    if not required.has(skill) { return :not_required(skill) }
+
+    fail row.problem(
+      "this says 0 times, but another row requires \"{skill}\". Correct the times, or remove this row"
+    )
+  }
+
   within_days = read_count(row, "within_days")
   if times > within_days + 1 {
     fail row.problem(

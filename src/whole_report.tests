@@ -28,10 +28,14 @@ fn draw_student(edit rng: Rng) -> Student {
   taught = skills[..rng.between(1, skills.size)]
   var needs = List<Need>(), log = List<Record>()
   for at in 0..rng.between(1, 6) {
+    // Something has to be required, and a skill's rows all say 0 times or none of them do.
+    skill = pick(edit rng, taught)
+    is_required = needs.first_where(need => need.skill == skill).map(need => need.times > 0)
+      else (at == 0 or rng.chance(0.6))
     needs.push(Need {
-      skill: pick(edit rng, taught),
+      skill,
       road: List.filled_by(columns, _ => pick(edit rng, ["", "any", "good", "good", "", "poor"])),
-      times: rng.between(if at == 0 { 1 } else { 0 }, 2),  // Something has to be required.
+      times: if is_required { rng.between(1, 2) } else { 0 },
       window: rng.between(1, 8),
     })
   }
@@ -393,7 +397,7 @@ test "looking back matches the model, and gives the verdict of the time" (seed: 
 
 test "the students that are drawn reach every kind of line" {
   var rng = random.new(1), reports = ""
-  for _ in 0..50 {
+  for _ in 0..200 {
     var student = draw_student(edit rng)
     add_later_lessons(edit rng, edit student)
     for at, edit record in student.log { record.line = at + 2 }
