@@ -178,6 +178,24 @@ fn Student.days_shown(self, need: Need, ahead: Int = 0) -> Int {
   tally
 }
 
+// Walks back from today to the last day that counts, and stops at any prompt in the need's
+// conditions on the way.
+fn Student.warning(self, need: Need) -> Text? {
+  if @days_shown(need) < need.times { return none }
+
+  for age in 0..=need.window {
+    that_day = @log.filter(record => record.age == age and record.skill == need.skill)
+    fitting = that_day.filter(record => @lacks(need, record.road) == "")
+    if fitting.any(record => record.outcome == "prompted") {
+      return "  {need.skill} ({@title(need)}) on {date_in(-age)}\n"
+    }
+
+    if not fitting.is_empty() and that_day.all(record => record.outcome == "alone") { break }
+  }
+
+  none
+}
+
 fn Student.remark(self, need: Need, record: Record) -> Text {
   if record.age < 0 { return "later, not judged" }
   if record.age > need.window { return "too old" }
@@ -329,6 +347,11 @@ fn Student.expected(self, booked: Booked? = none) -> CommandResult {
     stdout.add("  {need.skill} ({@title(need)}) on {days}\n")
   }
 
+  warnings = required.filter_map(need => @warning(need))
+  if not warnings.is_empty() {
+    stdout.add("Needed help since last shown:\n{warnings.join("")}")
+  }
+
   if not optional.is_empty() { stdout.add("Not required: {optional.join(", ")}\n") }
   for age in reverse -days_since..days_logged {
     for record in @log {
@@ -409,6 +432,7 @@ test "the students that are drawn reach every kind of line" {
     "NOT READY on",
     "1 of 2 skills",
     "2 more days",
+    "Needed help",
     "Not required",
     " failed on ",
     "slope: good",
