@@ -32,6 +32,9 @@ None.
     day judged.
 15. No row of the requirements is silently dropped: it's judged, or its skill is listed as not
     required. So a row with 0 times is refused if another row requires its skill.
+16. A met requirement is under `Needed help since last shown` exactly when its skill was prompted,
+    in its conditions, after the last day that counts for it and up to the day judged. That warning
+    changes neither the verdict nor the plan.
 
 ## Other rules
 - Today is the date in the machine's time zone. An unknown zone is refused, even with `--on`.

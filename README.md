@@ -39,6 +39,19 @@ Under each requirement, every lesson in its skill is cited once. Old `alone` and
 are listed by line number. A failure always gets a full row, with the remark `too old` if it's outside
 that requirement's window.
 
+A prompt doesn't undo the successes of earlier days, so the summary warns you of one, after any
+`Still to show alone` lines and before `Not required`:
+
+```text
+Needed help since last shown:
+  merging (light: dark) on 2025-03-10
+```
+
+A requirement is listed if it's met, and its skill was prompted in its conditions after the last day
+that counts for it, up to the day judged. The date is that of the latest such prompt. The lines are
+in the requirements' order, and the heading is left out if there are none. The warning changes
+neither the verdict nor a plan.
+
 Every failure in a skill that isn't required gets a line under `Not required`, sorted by date and
 then by line. That includes repeats, old failures and those after the day judged. They change no
 verdict, so check that none is a required skill that was misspelt:

@@ -25,6 +25,7 @@ fn report_lines(verdict: Verdict, not_required: [Text], planned: Plan?) -> List<
   // The summary comes first, and every required skill has its section. A plan only adds lines.
   claim result
     == summary(verdict)
+      + warning(verdict)
       + (if not_required.size > 0 { ["Not required: {not_required.join(", ")}"] } else { [] })
       + verdict.unrequired_failures.map(failure => failure_line(failure))
       + (if planned is some(given) { plan_lines(given) } else { [] })
@@ -34,7 +35,7 @@ fn report_lines(verdict: Verdict, not_required: [Text], planned: Plan?) -> List<
     result.has("  {failure.skill} failed on {failure.date} (line {failure.line})")
   }
 
-  var lines = summary(verdict)
+  var lines = summary(verdict) + warning(verdict)
   if not not_required.is_empty() { lines.push("Not required: {not_required.join(", ")}") }
   lines.append(verdict.unrequired_failures.map(failure => failure_line(failure)))
   if planned is some(given) { lines.append(plan_lines(given)) }
@@ -82,6 +83,19 @@ fn shortfall(assessment: Assessment) -> Text {
   requirement = assessment.requirement
   days = (requirement.times - assessment.counted.size).with_noun("more day")
   "  {requirement.skill} ({describe(requirement.conditions)}) on {days}"
+}
+
+fn warning(verdict: Verdict) -> List<Text> {
+  lines = verdict.assessments.filter_map(assessment => {
+    assessment.help_since_shown(verdict.today).map(day => help_line(assessment.requirement, day))
+  })
+
+  heading: List<Text> = if lines.is_empty() { [] } else { ["Needed help since last shown:"] }
+  heading + lines
+}
+
+fn help_line(requirement: Requirement, day: Date) -> Text {
+  "  {requirement.skill} ({describe(requirement.conditions)}) on {day}"
 }
 
 fn failure_line(failure: Lesson) -> Text {

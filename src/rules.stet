@@ -19,6 +19,25 @@ pub data Assessment { requirement: Requirement, counted: List<Lesson>, set_aside
 
 pub fn Assessment.is_met(self) -> Bool { @counted.size >= @requirement.times }
 
+// Returns the latest day, up to `today`, on which the skill was prompted in the requirement's
+// conditions after the last day that counts. It's none for a requirement that isn't met.
+pub fn Assessment.help_since_shown(self, today: Date) -> Date? {
+  if not @is_met() { return none }
+
+  last_shown = @counted.map(lesson => lesson.date).max() else panic("it's met, so some day counts")
+  @set_aside
+    .filter_map(entry => {
+      lesson = entry.lesson
+      is_recent_help = lesson.outcome == :prompted and last_shown < lesson.date <= today
+      if is_recent_help and fits(lesson, @requirement) { lesson.date } else { none }
+    })
+    .max()
+}
+
+fn fits(lesson: Lesson, requirement: Requirement) -> Bool {
+  requirement.conditions.all(condition => lesson.conditions.has(condition))
+}
+
 // The rule, in the words of SPEC.md and NOTES.md. It shares no code with `assess`.
 pub spec fn demonstrates(
   lesson: Lesson,
@@ -116,10 +135,7 @@ fn objection(lesson: Lesson, requirement: Requirement, setbacks: Setbacks, today
     :alone => {}
   }
 
-  if not requirement.conditions.all(condition => lesson.conditions.has(condition)) {
-    return :other_conditions
-  }
-
+  if not fits(lesson, requirement) { return :other_conditions }
   if setbacks.last_failure is some(day) and lesson.date <= day { return :not_after_failure(day) }
   if setbacks.prompted_days.has(lesson.date) { return :prompted_that_day }
 

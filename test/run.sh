@@ -38,6 +38,16 @@ expect_exit 2 lessons.csv needs.csv --on 2020-03-10
 expect_text err 'line 200003: the outcome should be'
 [ ! -s out ]
 
+# Of 200,000 prompts since then, the latest is warned of.
+{
+  echo date,skill,light,outcome
+  printf '2020-03-01,merging,dark,alone\n2020-03-02,merging,dark,alone\n'
+  echo 2020-03-09,merging,dark,prompted
+  yes 2020-03-05,merging,dark,prompted | head -n 199999
+} > lessons.csv
+expect_exit 0 lessons.csv needs.csv --on 2020-03-10
+grep -qx '  merging (light: dark) on 2020-03-09' out
+
 # However many old failures there are, each has its own row, and only the success is just listed.
 {
   echo date,skill,light,outcome
