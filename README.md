@@ -230,6 +230,10 @@ all seven without it, is only tested.
 - The headline, the count of ready skills, the "Ready:" line and each READY, NEEDS PRACTICE, Met and
   Not met agree with those verdicts. "Still to show alone" has a line for just the requirements that
   aren't met, each naming its skill (src/report.stet).
+- A requirement is under "Needed help since last shown" exactly when it's met and its skill was
+  prompted, in its conditions, after the last day that counts and up to the day judged. Its line has
+  its skill and the latest such date. The lines are in the requirements' order, and the heading is
+  there just when they are (src/harms.stet, src/report.stet).
 - The "Looking back" line is directly under the headline, just when there are lessons after the day
   judged, and it counts them all (src/verdict.stet, src/report.stet).
 - Under each requirement, every lesson in its skill is given a row, or a place in the "too old" or

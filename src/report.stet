@@ -86,15 +86,23 @@ fn shortfall(assessment: Assessment) -> Text {
 }
 
 fn warning(verdict: Verdict) -> List<Text> {
-  lines = verdict.assessments.filter_map(assessment => {
-    assessment.help_since_shown(verdict.today).map(day => help_line(assessment.requirement, day))
-  })
+  // It lists just the requirements that she has needed help with, and has a heading only then.
+  spec helped = verdict.assessments.filter_map(assessment => help_line(assessment, verdict.today))
+  claim result == (if helped.size > 0 { ["Needed help since last shown:"] } else { [] }) + helped
 
+  lines = verdict.assessments.filter_map(assessment => help_line(assessment, verdict.today))
   heading: List<Text> = if lines.is_empty() { [] } else { ["Needed help since last shown:"] }
   heading + lines
 }
 
-fn help_line(requirement: Requirement, day: Date) -> Text {
+fn help_line(assessment: Assessment, today: Date) -> Text? {
+  claim (result is none) == (assessment.help_since_shown(today) is none)
+  claim if result is some(line) and assessment.help_since_shown(today) is some(day) {
+    line.starts_with("  {assessment.requirement.skill} (") and line.ends_with(") on {day}")
+  }
+
+  day = try assessment.help_since_shown(today)
+  requirement = assessment.requirement
   "  {requirement.skill} ({describe(requirement.conditions)}) on {day}"
 }
 

@@ -22,6 +22,19 @@ pub fn Assessment.is_met(self) -> Bool { @counted.size >= @requirement.times }
 // Returns the latest day, up to `today`, on which the skill was prompted in the requirement's
 // conditions after the last day that counts. It's none for a requirement that isn't met.
 pub fn Assessment.help_since_shown(self, today: Date) -> Date? {
+  claim if result is some(day) {
+    @counted.size >= @requirement.times and any entry in @set_aside {
+      entry.lesson.date == day and is_help_after(entry.lesson, @counted, @requirement, today)
+    }
+  }
+
+  claim every entry in @set_aside {
+    if @counted.size >= @requirement.times
+        and is_help_after(entry.lesson, @counted, @requirement, today) {
+      result is some(day) and entry.lesson.date <= day
+    }
+  }
+
   if not @is_met() { return none }
 
   last_shown = @counted.map(lesson => lesson.date).max() else panic("it's met, so some day counts")
@@ -32,6 +45,18 @@ pub fn Assessment.help_since_shown(self, today: Date) -> Date? {
       if is_recent_help and fits(lesson, @requirement) { lesson.date } else { none }
     })
     .max()
+}
+
+spec fn is_help_after(
+  lesson: Lesson,
+  counted: [Lesson],
+  requirement: Requirement,
+  today: Date,
+) -> Bool {
+  lesson.outcome == :prompted
+    and lesson.date <= today
+    and (every condition in requirement.conditions { lesson.conditions.has(condition) })
+    and every shown in counted { shown.date < lesson.date }
 }
 
 fn fits(lesson: Lesson, requirement: Requirement) -> Bool {
