@@ -168,3 +168,29 @@ test "only a met requirement is warned of, for help in its conditions up to the 
     """
   expect_result(needs, log, CommandResult { exit_code: 1, stdout })
 }
+
+fn one_student(file: Str, column: Str) -> CommandResult {
+  refused(
+    "{file}: line 1: a column can't be called \"{column}\", since the lessons must be those of "
+      + "one student. Give each student their own lessons file"
+  )
+}
+
+test "two students aren't pooled, even with a student column in both files" with scenarios {
+  needs = "student,skill,light,times,within_days\n,merging,dark,2,60\n"
+  log = """
+    student,date,skill,light,outcome
+    amy,2025-03-01,merging,dark,alone
+    bob,2025-03-05,merging,dark,alone
+    """
+  expect_result(needs, log, one_student("needs", "student"))
+}
+
+test "a pupil column isn't taken for a road condition, even with one name in it" with scenarios {
+  log = """
+    date,skill,light,outcome,Pupil
+    2025-03-01,merging,dark,alone,amy
+    2025-03-05,merging,dark,alone,amy
+    """
+  expect_result(night_needs, log, one_student("log", "pupil"))
+}
