@@ -25,6 +25,9 @@ pub type Sheet {
   // No cell can hide behind another of the same name.
   claim every at, heading in @headings { heading == "" or not @headings[..at].has(heading) }
 
+  // No file that's read, by any reader, has a column for telling students apart.
+  claim every heading in @headings { heading is not "student" | "learner" | "pupil" | "name" }
+
 // Strict CSV allows no space outside a cell's quotes, but people type one after a comma.
 fn csv_rows(text: Str) -> List<List<Text>> {
   csv.rows(csv.repair(text, ',', csv.Leniency { trim_around_quotes: true }), ',')
