@@ -43,6 +43,8 @@ None.
 - The 100 years of rule 5 are counted back from the day judged, or from today if that's earlier.
 - Requirements are refused if they require nothing, or ask for more times than the window has days.
 - A condition column can't be called `date` or `outcome`, and a column with no name has to be empty.
+- A `student`, `learner`, `pupil` or `name` column is refused before any other fault in the columns,
+  and each such column is named.
 - Problems are listed for one file at a time, requirements first, and one for each row.
 - Names are printed as they're compared: in lower case, with `ß` as `ss` and `ς` as `σ`.
 - Two successes on one day in different conditions are two real drives, and each serves the

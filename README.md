@@ -151,6 +151,10 @@ date,skill,light,weather,outcome
 2025-10-20,parking,daylight,dry,failed
 ```
 
+The lessons must be those of one student. A column called `student`, `learner`, `pupil` or `name` is
+refused in either file, whatever it holds. Mixed students can't be detected otherwise: with no such
+column, or one that has another name, their lessons are pooled and may give READY.
+
 ## What counts
 Only the lessons up to the day judged play a part, and "ago" is counted from that day.
 - A success counts if it was `alone`, in the required conditions, and at most `within_days` days ago.
@@ -187,6 +191,7 @@ unclear record means no verdict, even if it's dated after the day judged.
 **Reading.** It's proved that:
 - Every line with more than spaces, commas and quotes is read, and each cell is taken under its own
   heading (src/sheet.stet).
+- Neither file has a column called `student`, `learner`, `pupil` or `name` (src/sheet.stet).
 - Each row of the requirements is a requirement unless it says 0 times, and there are no others. It
   has that row's skill, numbers and conditions, from every condition column (src/syllabus.stet).
 - No row of the requirements is dropped: it's a requirement, or its skill is among those that aren't

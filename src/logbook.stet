@@ -58,7 +58,7 @@ pub fn read(text: Str, course: Syllabus, last_day: Date, year: Int) -> List<Less
   expected = fixed_columns + course.condition_kinds
   file.require_columns(expected)
 
-  // A column such as "help" or "student" could change what a record means.
+  // A column such as "help" could change what a record means.
   unknown = file.columns().filter(column => not expected.has(column))
   if not unknown.is_empty() {
     fail file.unclear(

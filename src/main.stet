@@ -17,7 +17,8 @@ import ./verdict
 //
 // Both files are CSV, with a header row. LESSONS has date, skill and outcome (alone, prompted or
 // failed). REQUIREMENTS has skill, times and within_days. Any other column is a road condition,
-// such as light or weather, and has to be in both files.
+// such as light or weather, and has to be in both files. The lessons must be those of one student,
+// so a column called student, learner, pupil or name is refused.
 //
 // --on a past day looks back to how things stood then. The lessons since that day play no part in
 // the verdict. They're counted under the headline and listed by line number, except that a failure

@@ -2,6 +2,9 @@
 import csv
 import unicode
 
+// Such a column would be taken for a road condition, and several students' lessons pooled.
+const student_columns: List<Text> = ["student", "learner", "pupil", "name"]
+
 pub data Problem { line: Size, message: Text }
 
 // The failure for a file that can't be understood in full.
@@ -104,6 +107,11 @@ pub fn open(text: Str) -> Sheet {
 
   header = body.remove(0)
   headings = header.cells() catch problem { fail Unclear { problems: [problem] } }
+  naming = student_columns.filter(column => headings.has(column))
+  if not naming.is_empty() {
+    fail Unclear { problems: naming.map(column => one_student_only(header, column)) }
+  }
+
   if repeated_name(headings) is some(column) {
     fail Unclear {
       problems: [Problem { line: header.number, message: "two columns are called \"{column}\"" }],
@@ -111,6 +119,11 @@ pub fn open(text: Str) -> Sheet {
   }
 
   Sheet { header_line: header.number, headings, body }
+}
+
+fn one_student_only(header: Line, column: Str) -> Problem {
+  message = "a column can't be called \"{column}\", since the lessons must be those of one student"
+  Problem { line: header.number, message: "{message}. Give each student their own lessons file" }
 }
 
 fn repeated_name(headings: [Text]) -> Text? {

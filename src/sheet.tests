@@ -40,6 +40,22 @@ test "a bad header is refused" {
   expect problems_in("\"a") == ["1: a quote isn't closed"]
 }
 
+fn one_student(column: Str) -> Text {
+  "1: a column can't be called \"{column}\", since the lessons must be those of one student. "
+    + "Give each student their own lessons file"
+}
+
+test "a column for a student's name is refused, before any other fault in the header" {
+  column = each("student", "learner", "pupil", "name")
+  header = each("a,{column}", "\" {column.upper_ascii()} \",a", "{column}", "a,{column},{column}")
+  expect problems_in(header) == [one_student(column)]
+}
+
+test "each such column is named, and no other" {
+  expect problems_in("pupil,a,name") == [one_student("pupil"), one_student("name")]
+  expect read_column_a("a,road name\nstudent,name") == [(2, "student")]
+}
+
 test "every bad row is reported" {
   expect problems_in("a,\n1\n2,\n3,,\n4,hint") == [
     "2: expected 2 cells, but found 1",
