@@ -194,3 +194,16 @@ test "a pupil column isn't taken for a road condition, even with one name in it"
     """
   expect_result(night_needs, log, one_student("log", "pupil"))
 }
+
+test "dark is dark, whatever invisible marks were pasted with it" with scenarios {
+  needs = "skill,light,times,within_days\nmerging,\u{200f}dark,2\u{200e},60\n"
+  log = """
+    date,skill,light\u{200b},outcome
+    \u{200e}2025-03-01,merg\u{200b}ing,dark,alone
+    2025-03-05,merging,dark\u{200b},alone
+    2025-03-05,merging,dark \u{200e},alone\u{200f}
+    """
+  stdout = "READY on 2025-03-10: 1 of 1 skill ready\n\nReady: merging\n\n{night_section}"
+    + "    line 4  2025-03-05  dark  alone  that day already counts\n"
+  expect_result(needs, log, CommandResult { stdout })
+}
