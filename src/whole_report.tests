@@ -478,3 +478,30 @@ test "the bookings that are drawn reach every kind of plan" {
   ]
   expect phrases.filter(phrase => not plans.contains(phrase)) == []
 }
+
+// Puts invisible marks anywhere at all: in a word, beside a quote, or between a CR and its LF.
+fn add_marks(edit rng: Rng, file: Str) {
+  marks: List<Text> = ["\u{200b}", "\u{200e}", "\u{200f}"]
+  text = scenarios.read_file(file) else panic("it was just written")
+  var marked = pick(edit rng, marks)
+  for char in text.chars {
+    marked.push_char(char)
+    while rng.chance(0.2) { marked.add(pick(edit rng, marks)) }
+  }
+
+  write_file(file, marked)
+}
+
+test "invisible marks change nothing, wherever they are in either file" (seed: u64) with scenarios {
+  var rng = random.new(seed)
+  scenarios.run(main.main, autostart: false, () => {
+    for _ in 0..10 {
+      var student = draw_student(edit rng)
+      write_requirements(edit rng, student)
+      write_lessons(edit rng, edit student)
+      add_marks(edit rng, "needs")
+      add_marks(edit rng, "log")
+      expect run_command("log needs --on {today}") == student.expected()
+    }
+  })
+}
