@@ -47,6 +47,8 @@ None.
   and each such column is named.
 - Problems are listed for one file at a time, requirements first, and one for each row.
 - Names are printed as they're compared: in lower case, with `ß` as `ss` and `ς` as `σ`.
+- U+200B, U+200E and U+200F are ignored anywhere in either file, even outside a cell's quotes, so a
+  row with nothing else in it is blank. They aren't ignored on the command line.
 - Two successes on one day in different conditions are two real drives, and each serves the
   requirements that it fits.
 - Conditions are free text, with no list of allowed values. Only the outcome says whether there was

@@ -125,7 +125,10 @@ empty or unknown name.
 
 ## The files
 Both are UTF-8 CSV, with a header and one row on each line. Case, surrounding spaces, blank rows and
-the order of columns don't matter.
+the order of columns don't matter. Case follows Unicode's default rules, so the Turkish `KARANLIK`
+doesn't meet `karanlık`. Every cell, headings included, is read and printed as if the invisible marks
+U+200B, U+200E and U+200F weren't there. Any other invisible character still makes a different
+spelling.
 
 **Requirements** has `skill`, `times` and `within_days`. Every other column is a kind of road
 condition, and you choose them: light, weather, road, traffic. A row's conditions have to hold
@@ -202,7 +205,8 @@ unclear record means no verdict, even if it's dated after the day judged.
   after the day judged either (src/logbook.stet, src/main.stet).
 
 These proofs take Stet's libraries as they are, for splitting a line into cells, ignoring case and
-spaces, and reading dates and numbers.
+spaces, and reading dates and numbers. They start from the text with the three invisible marks taken
+out. That those are taken out, and nothing else is, is only tested.
 
 **Judging.** It's proved that:
 - The days that count are exactly those that the first three rules under "What counts" allow, each

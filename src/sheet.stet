@@ -1,4 +1,5 @@
-// Reads a CSV file whose first row names its columns. Case and surrounding spaces are ignored.
+// Reads a CSV file whose first row names its columns. Case, surrounding spaces and three invisible
+// marks are ignored.
 import csv
 import unicode
 
@@ -18,7 +19,7 @@ pub fn Row.cell(self, column: Str) -> Str {
 
 pub fn Row.problem(self, take message: Text) -> Problem { Problem { line: @line, message } }
 
-pub data Line { number: Size, text: Str }
+pub data Line { number: Size, text: Text }
 
 pub type Sheet {
   pub readonly header_line: Size,
@@ -91,14 +92,20 @@ fn filled_lines(text: Str) -> List<Line> {
   filled
 }
 
+// Pasted text can bring a zero-width space or a direction mark with it. These go before anything
+// else is read, since one could be outside a cell's quotes, or all that's in a row.
+fn without_marks(text: Str) -> Text {
+  text.replace("\u{200b}", "").replace("\u{200e}", "").replace("\u{200f}", "")
+}
+
 pub fn open(text: Str) -> Sheet {
   // The header is the first line that isn't empty, and the body is all the others.
-  spec filled = filled_lines(text)
+  spec filled = filled_lines(without_marks(text))
   claim if succeeds {
     filled.size > 0 and result.headings == filled[0].cells() and result.body == filled[1..]
   }
 
-  var body = filled_lines(text)
+  var body = filled_lines(without_marks(text))
   if body.is_empty() {
     fail Unclear {
       problems: [Problem { line: 1, message: "expected a row that names the columns" }],

@@ -33,6 +33,17 @@ test "a row isn't blank if its quotes hold something, or aren't closed" {
   expect problems_in("a\n\"") == ["2: a quote isn't closed"]
 }
 
+test "an invisible mark doesn't shield a space, split an accent or fill a row" {
+  mark = each("\u{200b}", "\u{200e}", "\u{200f}")
+  expect read_column_a("a,{mark}\n{mark}\n{mark} e{mark}\u{301} {mark},{mark}") == [(3, "\u{e9}")]
+  expect problems_in("a,na{mark}me") == [one_student("name")]
+}
+
+test "other spellings are kept apart" {
+  expect read_column_a("a\nKARANLIK\nkaranlık\ndark\u{200c}\ndark\u{200d}")
+    == [(2, "karanlik"), (3, "karanlık"), (4, "dark\u{200c}"), (5, "dark\u{200d}")]
+}
+
 test "a bad header is refused" {
   expect problems_in(each("", "\u{feff}", "\n,\n")) == ["1: expected a row that names the columns"]
   expect problems_in("\na,A") == [`2: two columns are called "a"`]
