@@ -126,9 +126,9 @@ empty or unknown name.
 ## The files
 Both are UTF-8 CSV, with a header and one row on each line. Case, surrounding spaces, blank rows and
 the order of columns don't matter. Case follows Unicode's default rules, so the Turkish `KARANLIK`
-doesn't meet `karanlık`. Every cell, headings included, is read and printed as if the invisible marks
-U+200B, U+200E and U+200F weren't there. Any other invisible character still makes a different
-spelling.
+doesn't meet `karanlık`. Every cell, headings included, is read and printed as if the invisible
+marks U+200B, U+200E and U+200F weren't there. Other invisible marks can still keep two spellings
+from matching.
 
 **Requirements** has `skill`, `times` and `within_days`. Every other column is a kind of road
 condition, and you choose them: light, weather, road, traffic. A row's conditions have to hold
