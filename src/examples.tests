@@ -1,24 +1,18 @@
 // The instructor's own examples, run through the real command.
-import server/scenarios { CommandResult, run_command, write_file }
-import ./main
-
-fn expect_report(requirements: Str, lessons: Str, exit_code: Int, stdout: Text) {
-  scenarios.run(main.main, autostart: false, () => {
-    write_file("needs", "skill,light,times,within_days\n{requirements}\n")
-    write_file("log", "date,skill,light,outcome\n{lessons}\n")
-    expect run_command("log needs --on 2026-01-06") == CommandResult { exit_code, stdout }
-  })
-}
+import server/scenarios { CommandResult }
+import ./command_helpers { needs_header, run_on }
 
 test "a failure with last year's date is shown with that date" with scenarios {
-  requirements = "merging,dark,2,60"
-  lessons = """
+  needs = "{needs_header}merging,dark,2,60\n"
+  log = """
+    date,skill,light,outcome
     2025-09-01,merging,dark,alone
     2025-12-10,merging,dark,alone
     2025-12-17,merging,dark,alone
     2025-01-04,merging,dark,failed
+
     """
-  report = """
+  stdout = """
     READY on 2026-01-06: 1 of 1 skill ready
 
     Ready: merging
@@ -31,18 +25,20 @@ test "a failure with last year's date is shown with that date" with scenarios {
         line 4  2025-12-17  dark  alone   counts
 
     """
-  expect_report(requirements, lessons, exit_code: 0, stdout: report)
+  expect run_on(needs, log, "--on 2026-01-06") == CommandResult { stdout }
 }
 
 test "a failure is too old from the day after the window ends" with scenarios {
-  requirements = "parking,any,2,30"
-  lessons = """
+  needs = "{needs_header}parking,any,2,30\n"
+  log = """
+    date,skill,light,outcome
     2025-12-06,parking,daylight,failed
     2025-12-07,parking,daylight,failed
     2025-12-07,parking,daylight,alone
     2025-12-20,parking,dark,alone
+
     """
-  report = """
+  stdout = """
     NOT READY on 2026-01-06: 0 of 1 skill ready
 
     Still to show alone:
@@ -56,17 +52,19 @@ test "a failure is too old from the day after the window ends" with scenarios {
         line 5  2025-12-20  dark      alone   counts
 
     """
-  expect_report(requirements, lessons, exit_code: 1, stdout: report)
+  expect run_on(needs, log, "--on 2026-01-06") == CommandResult { exit_code: 1, stdout }
 }
 
 test "each requirement judges a failure's age by its own window" with scenarios {
-  requirements = "merging,any,1,30\nmerging,dark,1,90"
-  lessons = """
+  needs = "{needs_header}merging,any,1,30\nmerging,dark,1,90\n"
+  log = """
+    date,skill,light,outcome
     2025-10-20,merging,dark,alone
     2025-11-01,merging,daylight,failed
     2025-12-20,merging,daylight,alone
+
     """
-  report = """
+  stdout = """
     NOT READY on 2026-01-06: 0 of 1 skill ready
 
     Still to show alone:
@@ -83,16 +81,18 @@ test "each requirement judges a failure's age by its own window" with scenarios 
         line 4  2025-12-20  daylight  alone   lacks light: dark
 
     """
-  expect_report(requirements, lessons, exit_code: 1, stdout: report)
+  expect run_on(needs, log, "--on 2026-01-06") == CommandResult { exit_code: 1, stdout }
 }
 
 test "a skill with just an old failure has a lesson recorded" with scenarios {
-  requirements = "hill start,dark,1,60\nparking,any,1,60\ncockpit drill,,0,"
-  lessons = """
+  needs = "{needs_header}hill start,dark,1,60\nparking,any,1,60\ncockpit drill,,0,\n"
+  log = """
+    date,skill,light,outcome
     2024-06-03,hill start,daylight,failed
     2024-06-03,cockpit drill,daylight,failed
+
     """
-  report = """
+  stdout = """
     NOT READY on 2026-01-06: 0 of 2 skills ready
 
     Still to show alone:
@@ -110,12 +110,13 @@ test "a skill with just an old failure has a lesson recorded" with scenarios {
         no lessons recorded
 
     """
-  expect_report(requirements, lessons, exit_code: 1, stdout: report)
+  expect run_on(needs, log, "--on 2026-01-06") == CommandResult { exit_code: 1, stdout }
 }
 
 test "every old failure has its own row, in order and in line with the rest" with scenarios {
-  requirements = "merging,dark,1,60"
-  lessons = """
+  needs = "{needs_header}merging,dark,1,60\n"
+  log = """
+    date,skill,light,outcome
     2025-03-10,merging,daylight,failed
     2025-03-17,merging,dark,prompted
     2025-03-10,merging,daylight,failed
@@ -123,8 +124,9 @@ test "every old failure has its own row, in order and in line with the rest" wit
     1970-01-01,merging,dusk,failed
     2025-12-30,merging,dark,prompted
     2026-01-05,merging,dark,alone
+
     """
-  report = """
+  stdout = """
     READY on 2026-01-06: 1 of 1 skill ready
 
     Ready: merging
@@ -139,17 +141,19 @@ test "every old failure has its own row, in order and in line with the rest" wit
         line 8  2026-01-05  dark      alone     counts
 
     """
-  expect_report(requirements, lessons, exit_code: 0, stdout: report)
+  expect run_on(needs, log, "--on 2026-01-06") == CommandResult { stdout }
 }
 
 test "two drives on one day each serve the requirements that they fit" with scenarios {
-  requirements = "merging,daylight,1,60\nmerging,dark,1,60\nmerging,any,2,60"
-  lessons = """
+  needs = "{needs_header}merging,daylight,1,60\nmerging,dark,1,60\nmerging,any,2,60\n"
+  log = """
+    date,skill,light,outcome
     2025-12-17,merging,daylight,alone
     2025-12-17,merging,dark,alone
     2025-12-17,merging,dark,alone
+
     """
-  report = """
+  stdout = """
     NOT READY on 2026-01-06: 0 of 1 skill ready
 
     Still to show alone:
@@ -170,5 +174,5 @@ test "two drives on one day each serve the requirements that they fit" with scen
         line 4  2025-12-17  dark      alone  that day already counts
 
     """
-  expect_report(requirements, lessons, exit_code: 1, stdout: report)
+  expect run_on(needs, log, "--on 2026-01-06") == CommandResult { exit_code: 1, stdout }
 }

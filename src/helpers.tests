@@ -9,3 +9,9 @@ pub fn problems_of(read_file: fn() fails Unclear) -> List<Text> {
 
   []
 }
+
+// The message that refuses a column of students' names.
+pub fn one_student(column: Str) -> Text {
+  "a column can't be called \"{column}\", since the lessons must be those of one student. "
+    + "Give each student their own lessons file"
+}

@@ -1,12 +1,13 @@
 // The instructor's own examples of looking back, run through the real command.
-import server/scenarios { CommandResult, run_command, write_file }
-import ./main
+import server/scenarios { CommandResult }
+import ./command_helpers { run_on }
 
 const march_needs = """
   skill,light,times,within_days
   parking,any,1,60
   merging,dark,2,30
   cockpit drill,,0,
+
   """
 
 const march_log = """
@@ -18,18 +19,11 @@ const march_log = """
   2025-03-17,parking,daylight,prompted
   2025-03-17,merging,dark,alone
   2025-03-24,parking,dark,alone
+
   """
 
-fn expect_report(needs: Str, log: Str, day: Str, exit_code: Int, stdout: Text) {
-  scenarios.run(main.main, autostart: false, () => {
-    write_file("needs", "{needs}\n")
-    write_file("log", "{log}\n")
-    expect run_command("log needs --on {day}") == CommandResult { exit_code, stdout }
-  })
-}
-
 test "a lesson on the day itself is judged, and those since are listed" with scenarios {
-  report = """
+  stdout = """
     READY on 2025-03-10: 2 of 2 skills ready
     Looking back: 3 later lessons not judged
 
@@ -49,11 +43,11 @@ test "a lesson on the day itself is judged, and those since are listed" with sce
         later: line 7
 
     """
-  expect_report(march_needs, march_log, "2025-03-10", exit_code: 0, stdout: report)
+  expect run_on(march_needs, march_log, "--on 2025-03-10") == CommandResult { stdout }
 }
 
 test "a success on the next day doesn't count yet" with scenarios {
-  report = """
+  stdout = """
     NOT READY on 2025-03-09: 1 of 2 skills ready
     Looking back: 4 later lessons not judged
 
@@ -74,11 +68,11 @@ test "a success on the next day doesn't count yet" with scenarios {
         later: lines 5, 7
 
     """
-  expect_report(march_needs, march_log, "2025-03-09", exit_code: 1, stdout: report)
+  expect run_on(march_needs, march_log, "--on 2025-03-09") == CommandResult { exit_code: 1, stdout }
 }
 
 test "on the day of the last lesson, there's nothing to look back over" with scenarios {
-  report = """
+  stdout = """
     READY on 2025-03-24: 2 of 2 skills ready
 
     Ready: parking, merging
@@ -98,7 +92,7 @@ test "on the day of the last lesson, there's nothing to look back over" with sce
         line 7  2025-03-17  dark  alone  counts
 
     """
-  expect_report(march_needs, march_log, "2025-03-24", exit_code: 0, stdout: report)
+  expect run_on(march_needs, march_log, "--on 2025-03-24") == CommandResult { stdout }
 }
 
 test "every later row is counted, even a repeat or one in a skill that isn't required"
@@ -110,6 +104,7 @@ test "every later row is counted, even a repeat or one in a skill that isn't req
     parking,any,1,60
     hill start,any,1,60
     cockpit drill,,0,
+
     """
   log = """
     date,skill,light,outcome
@@ -119,8 +114,9 @@ test "every later row is counted, even a repeat or one in a skill that isn't req
     2025-03-11,merging,daylight,alone
     2025-03-11,cockpit drill,daylight,alone
     2025-03-31,parking,daylight,alone
+
     """
-  report = """
+  stdout = """
     NOT READY on 2025-03-10: 0 of 3 skills ready
     Looking back: 5 later lessons not judged
 
@@ -147,7 +143,7 @@ test "every later row is counted, even a repeat or one in a skill that isn't req
         no lessons recorded
 
     """
-  expect_report(needs, log, "2025-03-10", exit_code: 1, stdout: report)
+  expect run_on(needs, log, "--on 2025-03-10") == CommandResult { exit_code: 1, stdout }
 }
 
 test "a failure before the day judged still restarts the count" with scenarios {
@@ -158,8 +154,9 @@ test "a failure before the day judged still restarts the count" with scenarios {
     2025-03-03,merging,dark,alone
     2025-03-03,parking,dark,alone
     2025-03-11,merging,dark,alone
+
     """
-  report = """
+  stdout = """
     NOT READY on 2025-03-10: 1 of 2 skills ready
     Looking back: 1 later lesson not judged
 
@@ -180,14 +177,10 @@ test "a failure before the day judged still restarts the count" with scenarios {
         later: line 6
 
     """
-  expect_report(march_needs, log, "2025-03-10", exit_code: 1, stdout: report)
+  expect run_on(march_needs, log, "--on 2025-03-10") == CommandResult { exit_code: 1, stdout }
 }
 
 test "a plan can't start from before the latest lesson" with scenarios {
-  scenarios.run(main.main, autostart: false, () => {
-    write_file("needs", "{march_needs}\n")
-    write_file("log", "{march_log}\n")
-    ended = run_command("log needs --on 2025-03-17 --test 2025-04-14")
-    expect ended.exit_code == 2 and ended.stdout == "" and ended.stderr.contains("line 8")
-  })
+  ended = run_on(march_needs, march_log, "--on 2025-03-17 --test 2025-04-14")
+  expect ended.exit_code == 2 and ended.stdout == "" and ended.stderr.contains("line 8")
 }

@@ -1,24 +1,17 @@
 // These tests run the real main on a simulated machine.
 import server/scenarios { CommandResult, run_command, start_command, write_file }
+import ./command_helpers { needs_header, refused, with_files }
 
 const header = "date,skill,light,outcome\n"
 
 // Runs a test at 23:00 UTC on 10 March 2024, with one night merge recorded on that day.
 fn with_tool(time_zone: Str, scene: fn()) {
-  files: [(Str, [u8])] = [
-    ("needs", "skill,light,times,within_days\nmerging,dark,1,30\nstopping,,0,\n"),
-    ("log", "date,skill,light,outcome\n2024-03-10,merging,dark,alone\n"),
-  ]
-  scenarios.run(main, autostart: false, settings: ["TZ={time_zone}"], files: files, () => {
+  needs = "{needs_header}merging,dark,1,30\nstopping,,0,\n"
+  with_files(needs, "{header}2024-03-10,merging,dark,alone\n", settings: ["TZ={time_zone}"], () => {
     start = time.parse("2024-03-10T23:00:00Z") else panic("that's a time")
     scenarios.move_clock(start - Clock.now())
     scene()
   })
-}
-
-fn refused(messages: [Str]) -> CommandResult {
-  lines = messages.map(message => "readiness: {message}\n").join("")
-  CommandResult { exit_code: 2, stderr: "{lines}readiness: no verdict until that's put right\n" }
 }
 
 test "a ready student gets a report and exit code 0" with scenarios {

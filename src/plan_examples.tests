@@ -1,25 +1,15 @@
 // The instructor's own examples of a plan, run through the real command.
-import server/scenarios { CommandResult, run_command, write_file }
-import ./main
+import server/scenarios { CommandResult }
+import ./command_helpers { run_on }
 
 // Two files, and the parts of their report that go before and after any plan.
 data Student { needs: Text, log: Text, exit_code: Int, summary: Text, sections: Text }
 
-fn Student.with_files(self, scene: fn()) {
-  scenarios.run(main.main, autostart: false, () => {
-    write_file("needs", "{@needs}\n")
-    write_file("log", "{@log}\n")
-    scene()
-  })
-}
-
 fn Student.expect_plan(self, options: Str, plan: Str) {
-  @with_files(() => {
-    expect run_command("log needs --on 2026-01-06 {options}")
-      == CommandResult { exit_code: @exit_code, stdout: "{@summary}\n\n{plan}\n\n{@sections}\n" }
-    expect run_command("log needs --on 2026-01-06")
-      == CommandResult { exit_code: @exit_code, stdout: "{@summary}\n\n{@sections}\n" }
-  })
+  expect run_on(@needs, @log, "--on 2026-01-06 {options}")
+    == CommandResult { exit_code: @exit_code, stdout: "{@summary}\n\n{plan}\n\n{@sections}\n" }
+  expect run_on(@needs, @log, "--on 2026-01-06")
+    == CommandResult { exit_code: @exit_code, stdout: "{@summary}\n\n{@sections}\n" }
 }
 
 const ready = Student {
@@ -29,6 +19,7 @@ const ready = Student {
     merging,dark,2,56
     roundabouts,any,3,14
     cockpit drill,,0,
+
     """,
   log: """
     date,skill,light,outcome
@@ -40,6 +31,7 @@ const ready = Student {
     2025-12-29,roundabouts,daylight,alone
     2026-01-01,roundabouts,dark,alone
     2026-01-01,parking,dark,alone
+
     """,
   exit_code: 0,
   summary: """
@@ -110,6 +102,7 @@ const struggling = Student {
     merging,dark,1,30
     reversing,any,1,30
     hill start,any,1,0
+
     """,
   log: """
     date,skill,light,outcome
@@ -119,6 +112,7 @@ const struggling = Student {
     2026-01-06,merging,daylight,alone
     2026-01-06,parking,daylight,failed
     2026-01-06,reversing,daylight,prompted
+
     """,
   exit_code: 1,
   summary: """
@@ -186,10 +180,12 @@ const beginner = Student {
     skill,times,within_days
     parking,2,6
     eyesight,1,99999999
+
     """,
   log: """
     date,skill,outcome
     2025-03-01,eyesight,alone
+
     """,
   exit_code: 1,
   summary: """
@@ -223,8 +219,6 @@ test "there may be no possible test, and evidence may never expire" with scenari
 test "a test that's too far off, or an unknown day, is refused" with scenarios {
   (options, name) =
     each(("--test 2027-01-07", "--test"), ("--test 2026-03-01 --days mon,thurs", "--days"))
-  beginner.with_files(() => {
-    ended = run_command("log needs --on 2026-01-06 {options}")
-    expect ended.exit_code == 2 and ended.stdout == "" and ended.stderr.contains(name)
-  })
+  ended = run_on(beginner.needs, beginner.log, "--on 2026-01-06 {options}")
+  expect ended.exit_code == 2 and ended.stdout == "" and ended.stderr.contains(name)
 }

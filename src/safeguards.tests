@@ -1,6 +1,7 @@
 // The instructor's own examples of records that could mislead her, run through the real command.
-import server/scenarios { CommandResult, run_command, write_file }
-import ./main
+import server/scenarios { CommandResult }
+import ./command_helpers { needs_header, refused, run_on }
+import ./helpers { one_student }
 
 const night_needs = "skill,light,times,within_days\nmerging,dark,2,60\n"
 
@@ -19,14 +20,6 @@ const night_section = """
 
   """
 
-fn expect_result(needs: Str, log: Str, expected: CommandResult, options: Str = "") {
-  scenarios.run(main.main, autostart: false, () => {
-    write_file("needs", needs)
-    write_file("log", log)
-    expect run_command("log needs --on 2025-03-10 {options}") == expected
-  })
-}
-
 test "a failure under a misspelt skill is shown, once that skill is listed" with scenarios {
   stdout = """
     READY on 2025-03-10: 1 of 1 skill ready
@@ -38,7 +31,7 @@ test "a failure under a misspelt skill is shown, once that skill is listed" with
     {night_section}
     """
   log = night_log + "2025-03-07,merge,dark,failed\n"
-  expect_result(night_needs + "merge,,0,\n", log, CommandResult { stdout })
+  expect run_on(night_needs + "merge,,0,\n", log, "--on 2025-03-10") == CommandResult { stdout }
 }
 
 test "repeated, old and later failures that aren't required are all shown, in order"
@@ -67,14 +60,7 @@ test "repeated, old and later failures that aren't required are all shown, in or
 
     {night_section}
     """
-  expect_result(needs, log, CommandResult { stdout })
-}
-
-fn refused(message: Str) -> CommandResult {
-  CommandResult {
-    exit_code: 2,
-    stderr: "readiness: {message}\nreadiness: no verdict until that's put right\n",
-  }
+  expect run_on(needs, log, "--on 2025-03-10") == CommandResult { stdout }
 }
 
 test "a night requirement that's mistyped as 0 times is refused, in either order" with scenarios {
@@ -83,7 +69,7 @@ test "a night requirement that's mistyped as 0 times is refused, in either order
   message = "needs: line {line}: this says 0 times, but another row requires \"merging\". "
     + "Correct the times, or remove this row"
   log = night_log.replace("dark", "daylight")
-  expect_result("skill,light,times,within_days\n{rows}\n", log, refused(message))
+  expect run_on("{needs_header}{rows}\n", log, "--on 2025-03-10") == refused([message])
 }
 
 test "help since the last success is warned of, and the verdict and the plan stand" with scenarios {
@@ -116,7 +102,7 @@ test "help since the last success is warned of, and the verdict and the plan sta
 
     """
   needs = night_needs + "cockpit drill,,0,\n"
-  expect_result(needs, log, CommandResult { stdout }, options: "--test 2025-03-20")
+  expect run_on(needs, log, "--on 2025-03-10 --test 2025-03-20") == CommandResult { stdout }
 }
 
 test "only a met requirement is warned of, for help in its conditions up to the day judged"
@@ -166,14 +152,7 @@ test "only a met requirement is warned of, for help in its conditions up to the 
         line 9  2025-03-09  dark      prompted  had help
 
     """
-  expect_result(needs, log, CommandResult { exit_code: 1, stdout })
-}
-
-fn one_student(file: Str, column: Str) -> CommandResult {
-  refused(
-    "{file}: line 1: a column can't be called \"{column}\", since the lessons must be those of "
-      + "one student. Give each student their own lessons file"
-  )
+  expect run_on(needs, log, "--on 2025-03-10") == CommandResult { exit_code: 1, stdout }
 }
 
 test "two students aren't pooled, even with a student column in both files" with scenarios {
@@ -183,7 +162,8 @@ test "two students aren't pooled, even with a student column in both files" with
     amy,2025-03-01,merging,dark,alone
     bob,2025-03-05,merging,dark,alone
     """
-  expect_result(needs, log, one_student("needs", "student"))
+  expect run_on(needs, log, "--on 2025-03-10")
+    == refused(["needs: line 1: {one_student("student")}"])
 }
 
 test "a pupil column isn't taken for a road condition, even with one name in it" with scenarios {
@@ -192,7 +172,8 @@ test "a pupil column isn't taken for a road condition, even with one name in it"
     2025-03-01,merging,dark,alone,amy
     2025-03-05,merging,dark,alone,amy
     """
-  expect_result(night_needs, log, one_student("log", "pupil"))
+  expect run_on(night_needs, log, "--on 2025-03-10")
+    == refused(["log: line 1: {one_student("pupil")}"])
 }
 
 test "dark is dark, whatever invisible marks were pasted with it" with scenarios {
@@ -205,5 +186,5 @@ test "dark is dark, whatever invisible marks were pasted with it" with scenarios
     """
   stdout = "READY on 2025-03-10: 1 of 1 skill ready\n\nReady: merging\n\n{night_section}"
     + "    line 4  2025-03-05  dark  alone  that day already counts\n"
-  expect_result(needs, log, CommandResult { stdout })
+  expect run_on(needs, log, "--on 2025-03-10") == CommandResult { stdout }
 }

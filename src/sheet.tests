@@ -1,4 +1,4 @@
-import ./helpers { problems_of }
+import ./helpers { one_student, problems_of }
 
 fn read_column_a(text: Str) -> List<(Size, Text)> {
   sheet = open(text)
@@ -36,7 +36,7 @@ test "a row isn't blank if its quotes hold something, or aren't closed" {
 test "an invisible mark doesn't shield a space, split an accent or fill a row" {
   mark = each("\u{200b}", "\u{200e}", "\u{200f}")
   expect read_column_a("a,{mark}\n{mark}\n{mark} e{mark}\u{301} {mark},{mark}") == [(3, "\u{e9}")]
-  expect problems_in("a,na{mark}me") == [one_student("name")]
+  expect problems_in("a,na{mark}me") == ["1: {one_student("name")}"]
 }
 
 test "other spellings are kept apart" {
@@ -51,19 +51,14 @@ test "a bad header is refused" {
   expect problems_in("\"a") == ["1: a quote isn't closed"]
 }
 
-fn one_student(column: Str) -> Text {
-  "1: a column can't be called \"{column}\", since the lessons must be those of one student. "
-    + "Give each student their own lessons file"
-}
-
 test "a column for a student's name is refused, before any other fault in the header" {
   column = each("student", "learner", "pupil", "name")
   header = each("a,{column}", "\" {column.upper_ascii()} \",a", "{column}", "a,{column},{column}")
-  expect problems_in(header) == [one_student(column)]
+  expect problems_in(header) == ["1: {one_student(column)}"]
 }
 
 test "each such column is named, and no other" {
-  expect problems_in("pupil,a,name") == [one_student("pupil"), one_student("name")]
+  expect problems_in("pupil,a,name") == ["1: {one_student("pupil")}", "1: {one_student("name")}"]
   expect read_column_a("a,road name\nstudent,name") == [(2, "student")]
 }
 

@@ -4,7 +4,7 @@ import random { Rng }
 import time { Date }
 import unicode
 import server/scenarios { CommandResult, run_command, write_file }
-import ./main
+import ./command_helpers { with_files }
 
 const skills: List<Text> = ["merging", "parking", "hill start"]
 const kinds: List<Text> = ["weather", "road", "light", "traffic", "speed", "slope"]
@@ -374,7 +374,7 @@ fn Student.expected(self, booked: Booked? = none) -> CommandResult {
 
 test "the whole report and the exit code match the model" (seed: u64) with scenarios {
   var rng = random.new(seed)
-  scenarios.run(main.main, autostart: false, () => {
+  with_files("", "", () => {
     // Even a quick run, which tries few seeds, sees many students.
     for _ in 0..10 {
       var student = draw_student(edit rng)
@@ -401,7 +401,7 @@ fn verdicts(ended: CommandResult) -> List<Text> {
 test "looking back matches the model, and gives the verdict of the time" (seed: u64)
     with scenarios {
   var rng = random.new(seed)
-  scenarios.run(main.main, autostart: false, () => {
+  with_files("", "", () => {
     for _ in 0..10 {
       var student = draw_student(edit rng)
       write_requirements(edit rng, student)
@@ -494,7 +494,7 @@ fn add_marks(edit rng: Rng, file: Str) {
 
 test "invisible marks change nothing, wherever they are in either file" (seed: u64) with scenarios {
   var rng = random.new(seed)
-  scenarios.run(main.main, autostart: false, () => {
+  with_files("", "", () => {
     for _ in 0..10 {
       var student = draw_student(edit rng)
       write_requirements(edit rng, student)
