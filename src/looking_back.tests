@@ -1,4 +1,4 @@
-// The instructor's own examples of looking back, run through the real command.
+// Looking back to a past day with --on.
 import server/scenarios { CommandResult }
 import ./command_helpers { run_on }
 

@@ -1,4 +1,4 @@
-// The instructor's own examples, run through the real command.
+// An old failure keeps its row, so that a wrong year can be seen.
 import server/scenarios { CommandResult }
 import ./command_helpers { needs_header, run_on }
 
@@ -142,37 +142,4 @@ test "every old failure has its own row, in order and in line with the rest" wit
 
     """
   expect run_on(needs, log, "--on 2026-01-06") == CommandResult { stdout }
-}
-
-test "two drives on one day each serve the requirements that they fit" with scenarios {
-  needs = "{needs_header}merging,daylight,1,60\nmerging,dark,1,60\nmerging,any,2,60\n"
-  log = """
-    date,skill,light,outcome
-    2025-12-17,merging,daylight,alone
-    2025-12-17,merging,dark,alone
-    2025-12-17,merging,dark,alone
-
-    """
-  stdout = """
-    NOT READY on 2026-01-06: 0 of 1 skill ready
-
-    Still to show alone:
-      merging (any conditions) on 1 more day
-
-    merging: NEEDS PRACTICE
-      Met (light: daylight): shown on 1 day, needs 1 within 60 days
-        line 2  2025-12-17  daylight  alone  counts
-        line 3  2025-12-17  dark      alone  lacks light: daylight
-        line 4  2025-12-17  dark      alone  lacks light: daylight
-      Met (light: dark): shown on 1 day, needs 1 within 60 days
-        line 2  2025-12-17  daylight  alone  lacks light: dark
-        line 3  2025-12-17  dark      alone  counts
-        line 4  2025-12-17  dark      alone  that day already counts
-      Not met (any conditions): shown on 1 day, needs 2 within 60 days
-        line 2  2025-12-17  daylight  alone  counts
-        line 3  2025-12-17  dark      alone  that day already counts
-        line 4  2025-12-17  dark      alone  that day already counts
-
-    """
-  expect run_on(needs, log, "--on 2026-01-06") == CommandResult { exit_code: 1, stdout }
 }

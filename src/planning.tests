@@ -1,4 +1,4 @@
-// The instructor's own examples of a plan, run through the real command.
+// The plan that --test adds to the report.
 import server/scenarios { CommandResult }
 import ./command_helpers { run_on }
 

@@ -1,0 +1,31 @@
+// A record that can't be understood stops the report, and never makes the student ready.
+import server/scenarios { run_command, write_file }
+import ./command_helpers { log_header, refused, on_10_march }
+
+test "an unclear record stops the report even if it's after the day judged" with scenarios {
+  on_10_march("UTC", () => {
+    write_file("log", "{log_header}2024-03-01,merging,dark,alone\n2024-03-10,merging,dark,faild")
+    expect run_command("log needs --on 2024-03-09")
+      == refused([`log: line 3: the outcome should be alone, prompted or failed, not "faild"`])
+  })
+}
+
+test "unclear records are all listed, and no verdict is given" with scenarios {
+  on_10_march("UTC", () => {
+    write_file(
+      "log",
+      "{log_header}2024-03-01,merging,dark,alone\n2024-03-02,merging,dark,\n2024-03-03",
+    )
+    expect run_command("log needs") == refused([
+      `log: line 3: the outcome should be alone, prompted or failed, not ""`,
+      "log: line 4: expected 4 cells, but found 1",
+    ])
+  })
+}
+
+test "a file that isn't UTF-8 is refused, and not read in part" with scenarios {
+  on_10_march("UTC", () => {
+    write_file("log", concat([log_header, "2024-03-10,merging,dark,alone\n", [0xff], "\n"]))
+    expect run_command("log needs") == refused([`"log": it isn't UTF-8 text`])
+  })
+}
