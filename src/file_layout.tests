@@ -36,3 +36,42 @@ test "dark is dark, whatever invisible marks were pasted with it" with scenarios
     + "    line 4  2025-03-05  dark  alone  that day already counts\n"
   expect run_on(needs, log, "--on 2025-03-10") == CommandResult { stdout }
 }
+
+test "a spreadsheet's export is read, whatever its case and the order of its columns"
+    with scenarios {
+  needs = """
+    Times,Skill,Light,Weather,Within_days
+    2, merging ,dark,rain,60
+    1,"reversing, left",any,,30
+
+    """
+  log = """
+    \u{feff}Outcome,Weather,Date,Light,Skill
+    Alone,Rain,2025-03-01,Dark,Merging
+    ,,,,
+    alone,dry,2025-03-03,daylight,merging
+    alone,rain,2025-03-04,,merging
+    alone,dry,2025-03-05,dark,"Reversing, left"
+
+    """
+  stdout = """
+    NOT READY on 2025-03-10: 1 of 2 skills ready
+
+    Ready: reversing, left
+    Still to show alone:
+      merging (light: dark, weather: rain) on 1 more day
+
+    merging: NEEDS PRACTICE
+      Not met (light: dark, weather: rain): shown on 1 day, needs 2 within 60 days
+        line 2  2025-03-01  dark, rain     alone  counts
+        line 4  2025-03-03  daylight, dry  alone  lacks light: dark, weather: rain
+        line 5  2025-03-04  rain           alone  lacks light: dark
+
+    reversing, left: READY
+      Met (any conditions): shown on 1 day, needs 1 within 30 days
+        line 6  2025-03-05  dark, dry  alone  counts
+
+    """
+  expect run_on(needs, log.replace("\n", "\r\n"), "--on 2025-03-10")
+    == CommandResult { exit_code: 1, stdout }
+}

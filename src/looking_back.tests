@@ -1,6 +1,6 @@
 // Looking back to a past day with --on.
 import server/scenarios { CommandResult }
-import ./command_helpers { run_on }
+import ./command_helpers { night_log, night_needs, run_on }
 
 const march_needs = """
   skill,light,times,within_days
@@ -183,4 +183,28 @@ test "a failure before the day judged still restarts the count" with scenarios {
 test "a plan can't start from before the latest lesson" with scenarios {
   ended = run_on(march_needs, march_log, "--on 2025-03-17 --test 2025-04-14")
   expect ended.exit_code == 2 and ended.stdout == "" and ended.stderr.contains("line 8")
+}
+
+test "a later failure keeps its row, and neither it nor a later prompt is judged" with scenarios {
+  log = night_log + """
+    2025-03-12,merging,daylight,failed
+    2025-03-11,merging,dark,prompted
+    2025-03-14,merging,dark,alone
+
+    """
+  stdout = """
+    READY on 2025-03-10: 1 of 1 skill ready
+    Looking back: 3 later lessons not judged
+
+    Ready: merging
+
+    merging: READY
+      Met (light: dark): shown on 2 days, needs 2 within 60 days
+        line 2  2025-03-01  dark      alone   counts
+        line 3  2025-03-05  dark      alone   counts
+        line 4  2025-03-12  daylight  failed  later, not judged
+        later: lines 5, 6
+
+    """
+  expect run_on(night_needs, log, "--on 2025-03-10") == CommandResult { stdout }
 }

@@ -1,6 +1,6 @@
 // The command's options, today's date, and its exit codes and messages.
 import server/scenarios { CommandResult, run_command, start_command, write_file }
-import ./command_helpers { log_header, refused, on_10_march }
+import ./command_helpers { log_header, on_10_march, refused }
 
 test "a ready student gets a report and exit code 0" with scenarios {
   stdout = """

@@ -84,3 +84,29 @@ test "only a met requirement is warned of, for help in its conditions up to the 
     """
   expect run_on(needs, log, "--on 2025-03-10") == CommandResult { exit_code: 1, stdout }
 }
+
+test "a success that was also prompted that day doesn't end the warning" with scenarios {
+  log = night_log + """
+    2025-03-06,merging,dark,prompted
+    2025-03-08,merging,dark,alone
+    2025-03-08,merging,daylight,prompted
+
+    """
+  stdout = """
+    READY on 2025-03-10: 1 of 1 skill ready
+
+    Ready: merging
+    Needed help since last shown:
+      merging (light: dark) on 2025-03-06
+
+    merging: READY
+      Met (light: dark): shown on 2 days, needs 2 within 60 days
+        line 2  2025-03-01  dark      alone     counts
+        line 3  2025-03-05  dark      alone     counts
+        line 4  2025-03-06  dark      prompted  had help
+        line 5  2025-03-08  dark      alone     also prompted that day
+        line 6  2025-03-08  daylight  prompted  had help
+
+    """
+  expect run_on(night_needs, log, "--on 2025-03-10") == CommandResult { stdout }
+}

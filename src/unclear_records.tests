@@ -1,6 +1,6 @@
 // A record that can't be understood stops the report, and never makes the student ready.
 import server/scenarios { run_command, write_file }
-import ./command_helpers { log_header, refused, on_10_march }
+import ./command_helpers { log_header, night_log, night_needs, on_10_march, refused, run_on }
 
 test "an unclear record stops the report even if it's after the day judged" with scenarios {
   on_10_march("UTC", () => {
@@ -8,6 +8,12 @@ test "an unclear record stops the report even if it's after the day judged" with
     expect run_command("log needs --on 2024-03-09")
       == refused([`log: line 3: the outcome should be alone, prompted or failed, not "faild"`])
   })
+}
+
+test "an unclear record months after the day judged still stops a ready student's report"
+    with scenarios {
+  expect run_on(night_needs, night_log + "2025-06-01,merging,dark,faild\n", "--on 2025-03-10")
+    == refused([`log: line 4: the outcome should be alone, prompted or failed, not "faild"`])
 }
 
 test "unclear records are all listed, and no verdict is given" with scenarios {
