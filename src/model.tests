@@ -1,10 +1,8 @@
 // Compares the whole path from file text to printed verdicts with a slow model of the rules.
 import time { Date }
-import ./logbook
+import ./helpers { verdict_on }
 import ./records { Outcome }
 import ./report
-import ./syllabus
-import ./verdict
 
 // There are few values of each kind, so that records often share a day or a skill.
 type Age = Int where 0 <= it <= 5
@@ -19,12 +17,6 @@ data Need { light: Light?, times: Times, window: Window }
 const today = Date { year: 2024, month: 3, day: 2 }
 
 fn cell(light: Light?) -> Str { light?.name else "" }
-
-fn report_on(requirements: Str, lessons: Str) -> Text {
-  course = syllabus.read(requirements)
-  recorded = logbook.read(lessons, course, today, today.year)
-  report.render(verdict.judge(course.requirements, recorded, today), [])
-}
 
 // Walks through the calendar, keeping a tally that a failure wipes out.
 fn days_shown(skill: Skill, need: Need, log: [Record]) -> Int {
@@ -62,7 +54,7 @@ test "the printed verdicts match the model" (
     lessons.add("{date},{record.skill.name},{cell(record.light)},{record.outcome.name}\n")
   }
 
-  printed = report_on(requirements, lessons)
+  printed = report.render(verdict_on(requirements, lessons, today), [])
   expect printed.starts_with(if unready.is_empty() { "READY" } else { "NOT READY" })
   for skill in Skill.all {
     status = if unready.has(skill) { "NEEDS PRACTICE" } else { "READY" }
@@ -87,6 +79,7 @@ test "a stray or missing character in a failure record never makes the student r
     + each("", " ", ",", "\"", "\n", "\r", "#", "x", "é")
     + failure[at + 1..]
 
-  printed = report_on(requirements, lessons) catch _ { return }  // Refusing the file is safe.
+  // Refusing the file is safe.
+  printed = report.render(verdict_on(requirements, lessons, today), []) catch _ { return }
   expect printed.starts_with("NOT READY")
 }

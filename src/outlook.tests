@@ -1,15 +1,4 @@
-import ./records { Condition, Lesson, Outcome }
-
-const dark = Condition { kind: "light", value: "dark" }
-
-// Day 0 is today.
-fn day(number: Int) -> Date {
-  Date.of(2024, 3, 10)?.plus_days(number) else panic("the tests stay near 2024")
-}
-
-fn merge(on: Int, outcome: Outcome, conditions: List<Condition> = [dark]) -> Lesson {
-  Lesson { line: 2, date: day(on), skill: "merging", conditions, outcome }
-}
+import ./helpers { dark, day, merge }
 
 // Two night merges are needed, and there's a lesson on every other day, starting today.
 fn outlook_on(test_day: Int, lessons: [Lesson], within_days: Size = 4) -> Outlook {

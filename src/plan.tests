@@ -1,15 +1,12 @@
-import ./logbook
-import ./syllabus
+import ./helpers { verdict_on }
 
 fn date(text: Str) -> Date { Date.parse(text) else panic("that's a date") }
 
 // 6 January 2026 is a Tuesday.
 fn plan_for(needs: Str, log: Str, test_day: Str, days: Text?, on: Str = "2026-01-06") -> Plan {
-  today = date(on)
-  course = syllabus.read("skill,times,within_days\n{needs}")
-  lessons = logbook.read("date,skill,outcome\n{log}", course, today, today.year)
-  booked = booking.read(date(test_day), days, today) else panic("there's a test day")
-  make(verdict.judge(course.requirements, lessons, today), booked)
+  judged = verdict_on("skill,times,within_days\n{needs}", "date,skill,outcome\n{log}", date(on))
+  booked = booking.read(date(test_day), days, date(on)) else panic("there's a test day")
+  make(judged, booked)
 }
 
 test "the plan is as bad as its worst requirement" {

@@ -1,14 +1,11 @@
 import time { Date }
-import ./logbook
-import ./syllabus
-import ./verdict { judge }
+import ./helpers { verdict_on }
 
 const today = Date { year: 2024, month: 3, day: 10 }
 
-fn report_on(requirements: Str, records: Str, day: Date = today) -> Text {
-  course = syllabus.read("skill,light,weather,times,within_days\n{requirements}")
-  lessons = logbook.read("date,skill,light,weather,outcome\n{records}", course, today, day.year)
-  render(judge(course.requirements, lessons, day), [])
+fn report_on(requirements: Str, records: Str, on: Date? = none) -> Text {
+  needs = "skill,light,weather,times,within_days\n{requirements}"
+  render(verdict_on(needs, "date,skill,light,weather,outcome\n{records}", today, on), [])
 }
 
 test "each lesson is cited in date order, with why it does or doesn't count" {
