@@ -1,6 +1,9 @@
 // A record that can't be understood stops the report, and never makes the student ready.
+import time { Date }
 import server/scenarios { run_command, write_file }
 import ./command_helpers { log_header, night_log, night_needs, on_10_march, refused, run_on }
+import ./helpers { verdict_on }
+import ./report
 
 test "an unclear record stops the report even if it's after the day judged" with scenarios {
   on_10_march("UTC", () => {
@@ -34,4 +37,20 @@ test "a file that isn't UTF-8 is refused, and not read in part" with scenarios {
     write_file("log", concat([log_header, "2024-03-10,merging,dark,alone\n", [0xff], "\n"]))
     expect run_command("log needs") == refused([`"log": it isn't UTF-8 text`])
   })
+}
+
+test "a stray or missing character in a failure record never makes the student ready" {
+  today = Date { year: 2024, month: 3, day: 2 }
+  requirements = "skill,light,times,within_days\nmerging,dark,1,30\n"
+  success = "date,skill,light,outcome\n2024-03-02,merging,dark,alone\n"
+  failure = "2024-03-02,merging,dark,failed"
+  at = each(0..failure.size)
+  lessons = success
+    + failure[..at]
+    + each("", " ", ",", "\"", "\n", "\r", "#", "x", "é")
+    + failure[at + 1..]
+
+  // Refusing the file is safe.
+  judged = verdict_on(requirements, lessons, today) catch _ { return }
+  expect report.render(judged, []).starts_with("NOT READY")
 }

@@ -1,4 +1,6 @@
-// Compares the whole path from file text to printed verdicts with a slow model of the rules.
+// Compares just the printed verdicts and counts of days with a small model. Its inputs are the
+// test's own parameters, so a failure is shrunk to a few records, which whole_report.tests can't
+// do.
 import time { Date }
 import ./helpers { verdict_on }
 import ./records { Outcome }
@@ -67,19 +69,4 @@ test "the printed verdicts match the model" (
 fn printed_tally(line: Str) -> Text? {
   rest = try line.cut_text("shown on ").1
   "{rest.cut(' ').0}"
-}
-
-test "a stray or missing character in a failure record never makes the student ready" {
-  requirements = "skill,light,times,within_days\nmerging,dark,1,30\n"
-  success = "date,skill,light,outcome\n2024-03-02,merging,dark,alone\n"
-  failure = "2024-03-02,merging,dark,failed"
-  at = each(0..failure.size)
-  lessons = success
-    + failure[..at]
-    + each("", " ", ",", "\"", "\n", "\r", "#", "x", "é")
-    + failure[at + 1..]
-
-  // Refusing the file is safe.
-  printed = report.render(verdict_on(requirements, lessons, today), []) catch _ { return }
-  expect printed.starts_with("NOT READY")
 }
