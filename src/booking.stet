@@ -13,10 +13,10 @@ pub data Booking { test_day: Date, weekdays: List<Weekday> }
 pub data BadOption { message: Text }
 
 // Returns none if no plan was asked for.
-pub fn read(test_day: Date?, days: Text?, today: Date) -> Booking? {
+pub fn read(test_day: Date?, days: Text?, day_judged: Date) -> Booking? {
   claim if succeeds { result?.test_day == test_day }
   claim if succeeds and result is some(booked) {
-    0 <= time.days_between(today, booked.test_day) <= 365
+    0 <= time.days_between(day_judged, booked.test_day) <= 365
   }
 
   date = test_day else {
@@ -27,12 +27,14 @@ pub fn read(test_day: Date?, days: Text?, today: Date) -> Booking? {
     return none
   }
 
-  if date < today {
-    fail BadOption { message: "--test {date} is before {today}" }
+  if date < day_judged {
+    fail BadOption { message: "--test {date} is before {day_judged}" }
   }
 
-  if time.days_between(today, date) > max_days_ahead {
-    fail BadOption { message: "--test {date} is more than {max_days_ahead} days after {today}" }
+  if time.days_between(day_judged, date) > max_days_ahead {
+    fail BadOption {
+      message: "--test {date} is more than {max_days_ahead} days after {day_judged}",
+    }
   }
 
   names = days else return Booking { test_day: date, weekdays: Weekday.all }

@@ -17,7 +17,7 @@ test "there's no booking without a test day" {
   }
 }
 
-test "a test can be from today to 365 days ahead" {
+test "a test can be from the day judged to 365 days ahead" {
   test_day = in_days(each(0, 365))
   expect read(test_day, none, tuesday)?.test_day == test_day
   expect read(in_days(-1), none, tuesday) fails BadOption {

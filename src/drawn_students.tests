@@ -5,20 +5,20 @@ import time { Date }
 
 const skills: List<Text> = ["merging", "parking", "hill start"]
 const kinds: List<Text> = ["weather", "road", "light", "traffic", "speed", "slope"]
-pub const today = Date { year: 2024, month: 3, day: 2 }
+pub const day_judged = Date { year: 2024, month: 3, day: 2 }
 pub const days_logged = 8
-pub const days_since = 3  // How far past `today` the lessons go when it's looked back to.
-pub const week_from_today: List<Text> = ["sat", "sun", "mon", "tue", "wed", "thu", "fri"]
+pub const days_since = 3  // How far past the day judged the lessons go when it's looked back to.
+pub const week_from_day_judged: List<Text> = ["sat", "sun", "mon", "tue", "wed", "thu", "fri"]
 
 // `road` has a cell for each condition column. There are few values, so that they often match.
 pub data Need { skill: Text, road: List<Text>, times: Int, window: Int }
 pub data Record { line: Int = 0, age: Int, skill: Text, road: List<Text>, outcome: Text }
 pub data Student { kinds: List<Text>, needs: List<Need>, log: List<Record> }
 
-// The test is `ahead` days after today. With no `days`, that option is left out.
+// The test is `ahead` days after the day judged. With no `days`, that option is left out.
 pub data Booked { ahead: Int, days: List<Text> }
 
-pub fn date_in(days: Int) -> Text { "{today.plus_days(days) else panic("that's in 2024")}" }
+pub fn date_in(days: Int) -> Text { "{day_judged.plus_days(days) else panic("that's in 2024")}" }
 
 pub fn date_of(record: Record) -> Text { date_in(-record.age) }
 
@@ -74,6 +74,6 @@ pub fn add_later_lessons(edit rng: Rng, edit student: Student) {
 pub fn draw_booking(edit rng: Rng) -> Booked {
   Booked {
     ahead: if rng.chance(0.7) { rng.below(5) } else { rng.below(20) },
-    days: List.filled_by(rng.below(5), _ => pick(edit rng, week_from_today)),
+    days: List.filled_by(rng.below(5), _ => pick(edit rng, week_from_day_judged)),
   }
 }

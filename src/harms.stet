@@ -16,10 +16,10 @@ pub proof fn only_matching_rows_count(
   requirement: Requirement,
   lesson: Lesson,
   lessons: [Lesson],
-  today: Date,
+  day_judged: Date,
 ) {
   require syllabus.states(need, kinds, requirement), logbook.records(drive, kinds, lesson)
-  require assess(requirement, lessons, today).counted.has(lesson)
+  require assess(requirement, lessons, day_judged).counted.has(lesson)
 
   claim drive.cells.get("outcome") == "alone"
     and drive.cells.get("skill") == need.cells.get("skill")
@@ -39,15 +39,15 @@ pub proof fn help_never_adds(
   requirement: Requirement,
   before: [Lesson],
   after: [Lesson],
-  today: Date,
+  day_judged: Date,
 ) {
   require every lesson in before { after.has(lesson) }
   require every lesson in after { before.has(lesson) or lesson.outcome != :alone }
 
-  claim assess(requirement, after, today).counted.size
-    <= assess(requirement, before, today).counted.size
+  claim assess(requirement, after, day_judged).counted.size
+    <= assess(requirement, before, day_judged).counted.size
 
-  no_new_day(requirement, before, today, after, today)
+  no_new_day(requirement, before, day_judged, after, day_judged)
 }
 
 spec fn repeats(again: Lesson, original: Lesson) -> Bool {
@@ -61,38 +61,38 @@ pub proof fn duplicates_never_add(
   requirement: Requirement,
   before: [Lesson],
   after: [Lesson],
-  today: Date,
+  day_judged: Date,
 ) {
   require every lesson in before { after.has(lesson) }
   require every lesson in after {
     any original in before { repeats(lesson, original) }
   }
 
-  claim assess(requirement, after, today).counted.size
-    <= assess(requirement, before, today).counted.size
+  claim assess(requirement, after, day_judged).counted.size
+    <= assess(requirement, before, day_judged).counted.size
 
-  no_new_day(requirement, before, today, after, today)
+  no_new_day(requirement, before, day_judged, after, day_judged)
 }
 
 // Nor does waiting without another lesson.
 pub proof fn waiting_never_adds(
   requirement: Requirement,
   lessons: [Lesson],
-  today: Date,
+  day_judged: Date,
   later: Date,
 ) {
-  require today <= later, every lesson in lessons { lesson.date <= today }
+  require day_judged <= later, every lesson in lessons { lesson.date <= day_judged }
 
   claim assess(requirement, lessons, later).counted.size
-    <= assess(requirement, lessons, today).counted.size
+    <= assess(requirement, lessons, day_judged).counted.size
 
-  no_new_day(requirement, lessons, today, lessons, later)
+  no_new_day(requirement, lessons, day_judged, lessons, later)
 }
 
-// Each lesson up to `today` is among the others too, though perhaps on another line.
-spec fn keeps_the_past(lessons: [Lesson], others: [Lesson], today: Date) -> Bool {
+// Each lesson up to `day_judged` is among the others too, though perhaps on another line.
+spec fn keeps_the_past(lessons: [Lesson], others: [Lesson], day_judged: Date) -> Bool {
   every lesson in lessons {
-    lesson.date > today or any other in others {
+    lesson.date > day_judged or any other in others {
       other.date == lesson.date
         and other.skill == lesson.skill
         and other.conditions == lesson.conditions
@@ -107,15 +107,15 @@ pub proof fn later_lessons_change_no_count(
   requirement: Requirement,
   before: [Lesson],
   after: [Lesson],
-  today: Date,
+  day_judged: Date,
 ) {
-  require keeps_the_past(before, after, today), keeps_the_past(after, before, today)
+  require keeps_the_past(before, after, day_judged), keeps_the_past(after, before, day_judged)
 
-  claim assess(requirement, after, today).counted.size
-    == assess(requirement, before, today).counted.size
+  claim assess(requirement, after, day_judged).counted.size
+    == assess(requirement, before, day_judged).counted.size
 
-  no_new_day(requirement, before, today, after, today)
-  no_new_day(requirement, after, today, before, today)
+  no_new_day(requirement, before, day_judged, after, day_judged)
+  no_new_day(requirement, after, day_judged, before, day_judged)
 }
 
 // So they never change that day's verdict, on the student or on any skill.
@@ -123,20 +123,20 @@ pub proof fn later_lessons_change_no_verdict(
   requirements: [Requirement],
   before: [Lesson],
   after: [Lesson],
-  today: Date,
+  day_judged: Date,
   skill: Text,
 ) {
-  require keeps_the_past(before, after, today), keeps_the_past(after, before, today)
+  require keeps_the_past(before, after, day_judged), keeps_the_past(after, before, day_judged)
 
-  spec at_the_time = judge(requirements, before, today)
-  spec looking_back = judge(requirements, after, today)
+  spec at_the_time = judge(requirements, before, day_judged)
+  spec looking_back = judge(requirements, after, day_judged)
   claim looking_back.is_ready() == at_the_time.is_ready()
   claim looking_back.is_ready_in(skill) == at_the_time.is_ready_in(skill)
 
   prove every at in 0..requirements.size {
     looking_back.assessments[at].counted.size == at_the_time.assessments[at].counted.size
   } by {
-    later_lessons_change_no_count(requirements[at], before, after, today)
+    later_lessons_change_no_count(requirements[at], before, after, day_judged)
   }
 }
 
@@ -145,31 +145,31 @@ spec fn is_unanswered_help(
   lesson: Lesson,
   requirement: Requirement,
   lessons: [Lesson],
-  today: Date,
+  day_judged: Date,
 ) -> Bool {
   lesson.skill == requirement.skill
     and lesson.outcome == :prompted
-    and lesson.date <= today
+    and lesson.date <= day_judged
     and (every condition in requirement.conditions { lesson.conditions.has(condition) })
     and every other in lessons {
-      other.date < lesson.date or not demonstrates(other, requirement, lessons, today)
+      other.date < lesson.date or not demonstrates(other, requirement, lessons, day_judged)
     }
 }
 
 // A met requirement never hides such help, and the latest is given. Nothing else is warned of.
-pub proof fn help_is_never_hidden(requirement: Requirement, lessons: [Lesson], today: Date) {
-  spec assessment = assess(requirement, lessons, today)
+pub proof fn help_is_never_hidden(requirement: Requirement, lessons: [Lesson], day_judged: Date) {
+  spec assessment = assess(requirement, lessons, day_judged)
   spec is_met = assessment.counted.size >= requirement.times
-  spec warned = assessment.help_since_shown(today)
+  spec warned = assessment.help_since_shown(day_judged)
   claim every lesson in lessons {
-    if is_met and is_unanswered_help(lesson, requirement, lessons, today) {
+    if is_met and is_unanswered_help(lesson, requirement, lessons, day_judged) {
       warned is some(day) and lesson.date <= day
     }
   }
 
   claim if warned is some(day) {
     is_met and any lesson in lessons {
-      lesson.date == day and is_unanswered_help(lesson, requirement, lessons, today)
+      lesson.date == day and is_unanswered_help(lesson, requirement, lessons, day_judged)
     }
   }
 }
@@ -178,24 +178,24 @@ pub proof fn help_is_never_hidden(requirement: Requirement, lessons: [Lesson], t
 proof fn no_new_day(
   requirement: Requirement,
   before: [Lesson],
-  today: Date,
+  day_judged: Date,
   after: [Lesson],
   later: Date,
 ) {
   require every lesson in after {
     if demonstrates(lesson, requirement, after, later) {
       any original in before {
-        original.date == lesson.date and demonstrates(original, requirement, before, today)
+        original.date == lesson.date and demonstrates(original, requirement, before, day_judged)
       }
     }
   }
 
   claim assess(requirement, after, later).counted.size
-    <= assess(requirement, before, today).counted.size
+    <= assess(requirement, before, day_judged).counted.size
 
   pigeonhole(
     assess(requirement, after, later).counted,
     lesson => lesson.date,
-    assess(requirement, before, today).counted.map(lesson => lesson.date),
+    assess(requirement, before, day_judged).counted.map(lesson => lesson.date),
   )
 }

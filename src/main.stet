@@ -88,21 +88,21 @@ fn run(options: Options) -> Bool {
   }
 
   // All that was read is judged, on the day that was asked for.
-  claim before verdict.judge(requirements, lessons, day) {
+  claim before verdict.judge(requirements, lessons, day_judged) {
     last syllabus.read returned course
       and requirements == course.requirements
       and last logbook.read returned recorded
       and lessons == recorded
       and last local_date returned today
-      and day == (options.on else today)
+      and day_judged == (options.on else today)
   }
 
   // A plan is for the test and the lesson days that were given, and starts on the day judged.
-  claim before booking.read(test_day, days, day) {
+  claim before booking.read(test_day, days, day_judged) {
     test_day == options.test
       and days == options.days
       and last local_date returned today
-      and day == (options.on else today)
+      and day_judged == (options.on else today)
   }
 
   // The answer, and all that's printed, come from that verdict. A booking only adds its plan.
@@ -119,22 +119,22 @@ fn run(options: Options) -> Bool {
   }
 
   today = local_date()
-  day = options.on else today
-  booked = booking.read(options.test, options.days, day) catch e {
+  day_judged = options.on else today
+  booked = booking.read(options.test, options.days, day_judged) catch e {
     fail Refusal { messages: [e.message] }
   }
 
   course = read_file(options.requirements, text => syllabus.read(text))
 
   // Looking ahead to a test day mustn't let in a lesson that hasn't happened yet.
-  last_judged = min(day, today)
+  last_judged = min(day_judged, today)
 
   // Looking back lets in the lessons since, but a plan has to start from the latest records.
   last_day = if booked is none { today } else { last_judged }
   lessons =
     read_file(options.lessons, text => logbook.read(text, course, last_day, last_judged.year))
 
-  outcome = verdict.judge(course.requirements, lessons, day)
+  outcome = verdict.judge(course.requirements, lessons, day_judged)
   planned = booked.map(given => plan.make(outcome, given))
   io.write_stdout(report.render(outcome, course.not_required(), planned))
   outcome.is_ready()

@@ -9,7 +9,7 @@ pub type Prospect = lasts | needs_lessons | out_of_reach
 
 pub data Outlook {
   requirement: Requirement,
-  met_until: Date?,  // This is none if the requirement isn't met today.
+  met_until: Date?,  // This is none if the requirement isn't met on the day judged.
   missing: Size,
   usable: List<Date>,
 }
@@ -30,44 +30,45 @@ pub spec fn ascends(days: [Date]) -> Bool {
   }
 }
 
-// Where a requirement stands today. It's the same for any test day, so many can be tried cheaply.
+// Where a requirement stands on the day judged. It's the same for any test day, so many can be
+// tried cheaply.
 pub type Standing {
   requirement: Requirement,
-  counted_days: List<Date>,  // The days that count today, in order.
+  counted_days: List<Date>,  // The days that count on the day judged, in order.
   open_days: [Date],         // The lesson days on which a success would be a new day, in order.
 }
 
-// `assessment` is today's, and `lesson_days` are in order, from today on.
-pub fn Standing.new(assessment: Assessment, today: Date, lesson_days: [Date]) -> Standing {
+// `assessment` is for the day judged, and `lesson_days` are in order, from that day on.
+pub fn Standing.new(assessment: Assessment, day_judged: Date, lesson_days: [Date]) -> Standing {
   claim result.requirement == assessment.requirement
   claim result.counted_days.size == assessment.counted.size
   claim every day: Date {
     result.counted_days.has(day) == any lesson in assessment.counted { lesson.date == day }
   }
 
-  spec is_spent = (any lesson in assessment.counted { lesson.date == today })
+  spec is_spent = (any lesson in assessment.counted { lesson.date == day_judged })
     or any entry in assessment.set_aside {
-      entry.lesson.date == today and entry.lesson.outcome != :alone
+      entry.lesson.date == day_judged and entry.lesson.outcome != :alone
     }
 
-  claim if ascends(lesson_days) and (every day in lesson_days { day >= today }) {
+  claim if ascends(lesson_days) and (every day in lesson_days { day >= day_judged }) {
     ascends(result.open_days) and every day: Date {
-      result.open_days.has(day) == (lesson_days.has(day) and not (day == today and is_spent))
+      result.open_days.has(day) == (lesson_days.has(day) and not (day == day_judged and is_spent))
     }
   }
 
   claim if assessment.counted.all_distinct(lesson => lesson.date) { ascends(result.counted_days) }
 
   counted_days = assessment.counted.map(lesson => lesson.date).sorted()
-  is_today_spent = counted_days.has(today)
+  is_day_judged_spent = counted_days.has(day_judged)
     or assessment.set_aside.any(
-      entry => entry.lesson.date == today and entry.lesson.outcome != :alone
+      entry => entry.lesson.date == day_judged and entry.lesson.outcome != :alone
     )
 
   Standing {
     requirement: assessment.requirement,
     counted_days,
-    open_days: if is_today_spent and lesson_days.first() == today {
+    open_days: if is_day_judged_spent and lesson_days.first() == day_judged {
       lesson_days[1..]
     } else {
       lesson_days
@@ -126,20 +127,20 @@ fn in_window(days: [Date], test_day: Date, within_days: Size) -> [Date] {
 pub proof fn missing_is_exact(
   requirement: Requirement,
   lessons: [Lesson],
-  today: Date,
+  day_judged: Date,
   lesson_days: [Date],
   test_day: Date,
 ) {
-  require today <= test_day, every lesson in lessons { lesson.date <= today }
+  require day_judged <= test_day, every lesson in lessons { lesson.date <= day_judged }
 
-  spec standing = Standing(assess(requirement, lessons, today), today, lesson_days)
+  spec standing = Standing(assess(requirement, lessons, day_judged), day_judged, lesson_days)
   spec counted = assess(requirement, lessons, test_day).counted
   claim standing.outlook(test_day).missing == max(requirement.times - counted.size, 0)
 
   spec kept = in_window(standing.counted_days, test_day, requirement.within_days)
   prove every lesson in lessons {
     demonstrates(lesson, requirement, lessons, test_day)
-      == (demonstrates(lesson, requirement, lessons, today)
+      == (demonstrates(lesson, requirement, lessons, day_judged)
         and time.days_between(lesson.date, test_day) <= requirement.within_days)
   }
 
@@ -147,23 +148,23 @@ pub proof fn missing_is_exact(
   pigeonhole(kept, day => day, counted.map(lesson => lesson.date))
 }
 
-// On any day from today on, the report would say Met just if `met_until` hasn't passed.
+// From the day judged on, the report would say Met just if `met_until` hasn't passed.
 pub proof fn met_until_is_exact(
   requirement: Requirement,
   lessons: [Lesson],
-  today: Date,
+  day_judged: Date,
   lesson_days: [Date],
   later: Date,
 ) {
-  require today <= later, every lesson in lessons { lesson.date <= today }
+  require day_judged <= later, every lesson in lessons { lesson.date <= day_judged }
 
-  spec standing = Standing(assess(requirement, lessons, today), today, lesson_days)
+  spec standing = Standing(assess(requirement, lessons, day_judged), day_judged, lesson_days)
   claim (standing.met_until() is some(last) and later <= last)
     == (assess(requirement, lessons, later).counted.size >= requirement.times)
   claim (standing.met_until() is none)
-    == (assess(requirement, lessons, today).counted.size < requirement.times)
+    == (assess(requirement, lessons, day_judged).counted.size < requirement.times)
 
-  missing_is_exact(requirement, lessons, today, lesson_days, later)
+  missing_is_exact(requirement, lessons, day_judged, lesson_days, later)
   prove every day in standing.counted_days { day <= later }
   spec kept = in_window(standing.counted_days, later, requirement.within_days)
   prove (kept.size >= requirement.times)
@@ -190,21 +191,21 @@ pub spec fn is_open(
 pub proof fn usable_is_exact(
   requirement: Requirement,
   lessons: [Lesson],
-  today: Date,
+  day_judged: Date,
   lesson_days: [Date],
   test_day: Date,
 ) {
-  require every lesson in lessons { lesson.date <= today }
-  require ascends(lesson_days), every day in lesson_days { day >= today }
+  require every lesson in lessons { lesson.date <= day_judged }
+  require ascends(lesson_days), every day in lesson_days { day >= day_judged }
 
-  spec standing = Standing(assess(requirement, lessons, today), today, lesson_days)
+  spec standing = Standing(assess(requirement, lessons, day_judged), day_judged, lesson_days)
   spec usable = standing.outlook(test_day).usable
   claim ascends(usable)
   claim every day: Date {
     usable.has(day) == (lesson_days.has(day) and is_open(day, requirement, lessons, test_day))
   }
 
-  if assess(requirement, lessons, today) returns assessment {
+  if assess(requirement, lessons, day_judged) returns assessment {
     prove every lesson in lessons {
       if lesson.skill == requirement.skill and lesson.outcome != :alone {
         any entry in assessment.set_aside { entry.lesson == lesson }

@@ -1,6 +1,6 @@
 import ./helpers { dark, day, merge }
 
-// Two night merges are needed, and there's a lesson on every other day, starting today.
+// Two night merges are needed, and there's a lesson on every other day, from the day judged.
 fn outlook_on(test_day: Int, lessons: [Lesson], within_days: Size = 4) -> Outlook {
   requirement = Requirement { skill: "merging", conditions: [dark], times: 2, within_days }
   assessment = rules.assess(requirement, lessons, day(0))
@@ -28,12 +28,12 @@ test "a usable day is inside the window on the test day" {
   expect outlook_on(7, [], within_days: 2).prospect() == :out_of_reach
 }
 
-test "today isn't usable once it counts, or after a prompt or a failure in any conditions" {
+test "the day judged isn't usable once it counts, or after any prompt or failure in the skill" {
   lesson = each(merge(0, :alone), merge(0, :prompted, []), merge(0, :failed, []))
   expect outlook_on(2, [lesson]).usable == [day(2)]
 }
 
-test "other conditions, other skills and earlier setbacks leave today usable" {
+test "other conditions, other skills and earlier setbacks leave the day judged usable" {
   parking = Lesson { ..merge(0, :failed), skill: "parking" }
   lesson = each(merge(0, :alone, []), parking, merge(-1, :failed), merge(-1, :prompted))
   expect outlook_on(2, [lesson]).usable == [day(0), day(2)]

@@ -15,10 +15,10 @@ pub data Plan {
 pub fn make(verdict: Verdict, booked: Booking) -> Plan {
   claim result.test_day == booked.test_day and result.outlooks.size == verdict.assessments.size
 
-  today = verdict.today
-  horizon = today.plus_days(booking.max_days_ahead) else outlook.last_date
-  lesson_days = booked.lesson_days(today, horizon)
-  standings = verdict.assessments.map(assessment => Standing(assessment, today, lesson_days))
+  day_judged = verdict.day_judged
+  horizon = day_judged.plus_days(booking.max_days_ahead) else outlook.last_date
+  lesson_days = booked.lesson_days(day_judged, horizon)
+  standings = verdict.assessments.map(assessment => Standing(assessment, day_judged, lesson_days))
 
   test_day = booked.test_day
   Plan {
@@ -56,7 +56,7 @@ pub fn Plan.prospect(self) -> Prospect {
   if @outlooks.all(each => each.prospect() == :lasts) { :lasts } else { :needs_lessons }
 }
 
-// Returns none if the student isn't ready today.
+// Returns none if the student isn't ready on the day judged.
 pub fn Plan.ready_until(self) -> Date? {
   claim (result is none)
     == (@outlooks.size == 0 or any each in @outlooks { each.met_until is none })
@@ -71,7 +71,7 @@ pub fn Plan.ready_until(self) -> Date? {
 }
 
 // The outlook has the right missing and usable days, going by the records and the booking alone.
-pub spec fn is_exact(ahead: Outlook, lessons: [Lesson], today: Date, booked: Booking) -> Bool {
+pub spec fn is_exact(ahead: Outlook, lessons: [Lesson], day_judged: Date, booked: Booking) -> Bool {
   assess(ahead.requirement, lessons, booked.test_day) returns _
     and ahead.missing == max(
       ahead.requirement.times - assess(ahead.requirement, lessons, booked.test_day).counted.size,
@@ -80,7 +80,7 @@ pub spec fn is_exact(ahead: Outlook, lessons: [Lesson], today: Date, booked: Boo
     and outlook.ascends(ahead.usable)
     and every day: Date {
       ahead.usable.has(day)
-        == (day >= today
+        == (day >= day_judged
           and booked.has_lesson_on(day)
           and outlook.is_open(day, ahead.requirement, lessons, booked.test_day))
     }
@@ -90,44 +90,49 @@ pub spec fn is_exact(ahead: Outlook, lessons: [Lesson], today: Date, booked: Boo
 pub proof fn outlooks_are_exact(
   requirements: [Requirement],
   lessons: [Lesson],
-  today: Date,
+  day_judged: Date,
   booked: Booking,
   at: Size,
 ) {
-  require at < requirements.size, every lesson in lessons { lesson.date <= today }
-  require 0 <= time.days_between(today, booked.test_day) <= 365
+  require at < requirements.size, every lesson in lessons { lesson.date <= day_judged }
+  require 0 <= time.days_between(day_judged, booked.test_day) <= 365
 
   spec requirement = requirements[at]
-  spec ahead = make(judge(requirements, lessons, today), booked).outlooks[at]
+  spec ahead = make(judge(requirements, lessons, day_judged), booked).outlooks[at]
   claim ahead.requirement == requirement
   claim if assess(requirement, lessons, booked.test_day) returns _ {
-    is_exact(ahead, lessons, today, booked)
+    is_exact(ahead, lessons, day_judged, booked)
   }
 
-  spec lesson_days = booked.lesson_days(today, today.plus_days(365) else outlook.last_date)
-  outlook.usable_is_exact(requirement, lessons, today, lesson_days, booked.test_day)
-  outlook.missing_is_exact(requirement, lessons, today, lesson_days, booked.test_day)
+  spec lesson_days =
+    booked.lesson_days(day_judged, day_judged.plus_days(365) else outlook.last_date)
+  outlook.usable_is_exact(requirement, lessons, day_judged, lesson_days, booked.test_day)
+  outlook.missing_is_exact(requirement, lessons, day_judged, lesson_days, booked.test_day)
 }
 
-// With no new records, a requirement is met on just the days from today to its `met_until`.
+// With no new records, a requirement is met just from the day judged to its `met_until`.
 pub proof fn met_until_is_the_last_day(
   requirements: [Requirement],
   lessons: [Lesson],
-  today: Date,
+  day_judged: Date,
   booked: Booking,
   at: Size,
   later: Date,
 ) {
-  require at < requirements.size, today <= later, every lesson in lessons { lesson.date <= today }
+  require at < requirements.size,
+    day_judged <= later,
+    every lesson in lessons { lesson.date <= day_judged }
 
   spec requirement = requirements[at]
-  spec until = make(judge(requirements, lessons, today), booked).outlooks[at].met_until
-  claim (until is none) == (assess(requirement, lessons, today).counted.size < requirement.times)
+  spec until = make(judge(requirements, lessons, day_judged), booked).outlooks[at].met_until
+  claim (until is none)
+    == (assess(requirement, lessons, day_judged).counted.size < requirement.times)
   claim (until is some(last) and later <= last)
     == (assess(requirement, lessons, later).counted.size >= requirement.times)
 
-  spec lesson_days = booked.lesson_days(today, today.plus_days(365) else outlook.last_date)
-  outlook.met_until_is_exact(requirement, lessons, today, lesson_days, later)
+  spec lesson_days =
+    booked.lesson_days(day_judged, day_judged.plus_days(365) else outlook.last_date)
+  outlook.met_until_is_exact(requirement, lessons, day_judged, lesson_days, later)
 }
 
 // The next possible test is the first later day whose own plan wouldn't be out of reach.
@@ -135,8 +140,8 @@ pub proof fn next_test_is_the_first(verdict: Verdict, booked: Booking, moved: Bo
   require moved.weekdays == booked.weekdays
 
   spec planned = make(verdict, booked)
-  spec is_in_range =
-    booked.test_day < moved.test_day and time.days_between(verdict.today, moved.test_day) <= 365
+  spec is_in_range = booked.test_day < moved.test_day
+    and time.days_between(verdict.day_judged, moved.test_day) <= 365
   spec would_do = is_in_range and make(verdict, moved).prospect() != :out_of_reach
   claim if planned.next_test == moved.test_day { would_do }
   claim if planned.prospect() == :out_of_reach and would_do {

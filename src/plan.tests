@@ -32,7 +32,7 @@ test "the next possible test is later than the booked one, and suits every requi
   expect plan_for(needs, "", "2026-01-25", "thu").next_test == date("2026-01-29")
 }
 
-test "the search ends 365 days after today, and not after the test" {
+test "the search ends 365 days after the day judged, and not after the test" {
   expect plan_for("parking,366,999", "", "2026-06-01", none).next_test == date("2027-01-06")
   expect plan_for("parking,367,999", "", "2026-06-01", none).next_test is none
 }

@@ -150,7 +150,7 @@ const struggling = Student {
     """,
 }
 
-test "today is only usable where a success would add a day" with scenarios {
+test "the day judged is only usable where a success would add a day" with scenarios {
   plan = """
     Test on 2026-01-08: NEEDS LESSONS
       merging (any conditions): not met; show alone on 2 of 2 lesson days from 2026-01-07 to 2026-01-08
@@ -162,7 +162,7 @@ test "today is only usable where a success would add a day" with scenarios {
   struggling.expect_plan("--test 2026-01-08", plan)
 }
 
-test "a test can be today" with scenarios {
+test "a test can be on the day judged" with scenarios {
   plan = """
     Test on 2026-01-06: OUT OF REACH
       merging (any conditions): not met; needs 2 more days but has 0 usable lesson days

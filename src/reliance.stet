@@ -18,12 +18,13 @@ spec fn is_success(lesson: Lesson, requirement: Requirement) -> Bool {
 pub proof fn following_it_is_enough(
   ahead: Outlook,
   lessons: [Lesson],
-  today: Date,
+  day_judged: Date,
   booked: Booking,
   added: [Lesson],
   after: [Lesson],
 ) {
-  require is_exact(ahead, lessons, today, booked), every lesson in lessons { lesson.date <= today }
+  require is_exact(ahead, lessons, day_judged, booked),
+    every lesson in lessons { lesson.date <= day_judged }
   require added.size >= ahead.missing, added.all_distinct(lesson => lesson.date)
   require every lesson in added {
     ahead.usable.has(lesson.date) and is_success(lesson, ahead.requirement)
@@ -65,12 +66,12 @@ pub proof fn following_it_is_enough(
 pub proof fn fewer_days_never_do(
   ahead: Outlook,
   lessons: [Lesson],
-  today: Date,
+  day_judged: Date,
   booked: Booking,
   days: [Date],
   after: [Lesson],
 ) {
-  require is_exact(ahead, lessons, today, booked), days.size < ahead.missing
+  require is_exact(ahead, lessons, day_judged, booked), days.size < ahead.missing
   require every lesson in lessons { after.has(lesson) }
   require every lesson in after { lessons.has(lesson) or days.has(lesson.date) }
 
@@ -83,14 +84,14 @@ pub proof fn fewer_days_never_do(
 pub proof fn out_of_reach_is_final(
   ahead: Outlook,
   lessons: [Lesson],
-  today: Date,
+  day_judged: Date,
   booked: Booking,
   after: [Lesson],
 ) {
-  require is_exact(ahead, lessons, today, booked), ahead.prospect() == :out_of_reach
+  require is_exact(ahead, lessons, day_judged, booked), ahead.prospect() == :out_of_reach
   require every lesson in lessons { after.has(lesson) }
   require every lesson in after {
-    lessons.has(lesson) or (lesson.date >= today and booked.has_lesson_on(lesson.date))
+    lessons.has(lesson) or (lesson.date >= day_judged and booked.has_lesson_on(lesson.date))
   }
 
   claim assess(ahead.requirement, after, booked.test_day).counted.size < ahead.requirement.times
@@ -99,8 +100,13 @@ pub proof fn out_of_reach_is_final(
 }
 
 // It lasts exactly when no more lessons are needed.
-pub proof fn lasts_needs_no_more(ahead: Outlook, lessons: [Lesson], today: Date, booked: Booking) {
-  require is_exact(ahead, lessons, today, booked)
+pub proof fn lasts_needs_no_more(
+  ahead: Outlook,
+  lessons: [Lesson],
+  day_judged: Date,
+  booked: Booking,
+) {
+  require is_exact(ahead, lessons, day_judged, booked)
 
   claim (ahead.prospect() == :lasts)
     == (assess(ahead.requirement, lessons, booked.test_day).counted.size >= ahead.requirement.times)

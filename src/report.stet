@@ -51,7 +51,7 @@ fn summary(verdict: Verdict) -> List<Text> {
   spec total = verdict.skills().size.with_noun("skill")
   spec later = verdict.later_lessons.with_noun("later lesson")
   claim result
-    == ["{status} on {verdict.today}: {earned.size} of {total} ready"]
+    == ["{status} on {verdict.day_judged}: {earned.size} of {total} ready"]
       + (if verdict.later_lessons > 0 { ["Looking back: {later} not judged"] } else { [] })
       + [""]
       + (if earned.size > 0 { ["Ready: {earned.join(", ")}"] } else { [] })
@@ -62,7 +62,7 @@ fn summary(verdict: Verdict) -> List<Text> {
   ready = verdict.ready_skills()
   headline = if verdict.is_ready() { "READY" } else { "NOT READY" }
   var lines: List<Text> = [
-    "{headline} on {verdict.today}: {ready.size} of {skills.size.with_noun("skill")} ready",
+    "{headline} on {verdict.day_judged}: {ready.size} of {skills.size.with_noun("skill")} ready",
   ]
   if verdict.later_lessons > 0 {
     lines.push("Looking back: {verdict.later_lessons.with_noun("later lesson")} not judged")
@@ -87,21 +87,22 @@ fn shortfall(assessment: Assessment) -> Text {
 
 fn warning(verdict: Verdict) -> List<Text> {
   // It lists just the requirements that she has needed help with, and has a heading only then.
-  spec helped = verdict.assessments.filter_map(assessment => help_line(assessment, verdict.today))
+  spec helped =
+    verdict.assessments.filter_map(assessment => help_line(assessment, verdict.day_judged))
   claim result == (if helped.size > 0 { ["Needed help since last shown:"] } else { [] }) + helped
 
-  lines = verdict.assessments.filter_map(assessment => help_line(assessment, verdict.today))
+  lines = verdict.assessments.filter_map(assessment => help_line(assessment, verdict.day_judged))
   heading: List<Text> = if lines.is_empty() { [] } else { ["Needed help since last shown:"] }
   heading + lines
 }
 
-fn help_line(assessment: Assessment, today: Date) -> Text? {
-  claim (result is none) == (assessment.help_since_shown(today) is none)
-  claim if result is some(line) and assessment.help_since_shown(today) is some(day) {
+fn help_line(assessment: Assessment, day_judged: Date) -> Text? {
+  claim (result is none) == (assessment.help_since_shown(day_judged) is none)
+  claim if result is some(line) and assessment.help_since_shown(day_judged) is some(day) {
     line.starts_with("  {assessment.requirement.skill} (") and line.ends_with(") on {day}")
   }
 
-  day = try assessment.help_since_shown(today)
+  day = try assessment.help_since_shown(day_judged)
   requirement = assessment.requirement
   "  {requirement.skill} ({describe(requirement.conditions)}) on {day}"
 }
@@ -192,7 +193,7 @@ fn cite(assessment: Assessment) -> Citations {
 
   claim every lesson in result.later {
     lesson.outcome != :failed and any entry in assessment.set_aside {
-      entry.lesson == lesson and entry.reason == :not_yet_happened
+      entry.lesson == lesson and entry.reason == :after_day_judged
     }
   }
 
@@ -204,7 +205,7 @@ fn cite(assessment: Assessment) -> Citations {
     is_failure = entry.lesson.outcome == :failed
     if entry.reason is :expired and not is_failure {
       too_old.push(entry.lesson)
-    } else if entry.reason is :not_yet_happened and not is_failure {
+    } else if entry.reason is :after_day_judged and not is_failure {
       later.push(entry.lesson)
     } else {
       rows.push(Citation {
@@ -219,8 +220,8 @@ fn cite(assessment: Assessment) -> Citations {
 }
 
 // No lesson can hide under a requirement, and above all no failure.
-pub proof fn nothing_is_hidden(requirement: Requirement, lessons: [Lesson], today: Date) {
-  spec cited = cite(rules.assess(requirement, lessons, today))
+pub proof fn nothing_is_hidden(requirement: Requirement, lessons: [Lesson], day_judged: Date) {
+  spec cited = cite(rules.assess(requirement, lessons, day_judged))
 
   // Each lesson in the skill is cited exactly once, and no other is.
   claim every lesson: Lesson {
@@ -240,24 +241,24 @@ pub proof fn nothing_is_hidden(requirement: Requirement, lessons: [Lesson], toda
   // Only a lesson that's outside this requirement's own window goes without one, and it's in the
   // list for its side of the window.
   claim every lesson in cited.too_old {
-    time.days_between(lesson.date, today) > requirement.within_days
+    time.days_between(lesson.date, day_judged) > requirement.within_days
   }
 
-  claim every lesson in cited.later { lesson.date > today }
+  claim every lesson in cited.later { lesson.date > day_judged }
 }
 
 // Nor can a failure hide by having no requirement. It has a row under one, or a line of its own.
 pub proof fn every_failure_is_shown(
   requirements: [Requirement],
   lessons: [Lesson],
-  today: Date,
+  day_judged: Date,
   not_required: [Text],
   planned: Plan?,
   failure: Lesson,
 ) {
   require lessons.has(failure), failure.outcome == :failed
 
-  spec verdict = judge(requirements, lessons, today)
+  spec verdict = judge(requirements, lessons, day_judged)
   spec own_line = "  {failure.skill} failed on {failure.date} (line {failure.line})"
   spec judged = verdict.assessments.find_where(each => each.requirement.skill == failure.skill)
   claim if judged is some(at) {
@@ -267,7 +268,7 @@ pub proof fn every_failure_is_shown(
   claim if judged is none { report_lines(verdict, not_required, planned).has(own_line) }
 
   if judged is some(at) {
-    nothing_is_hidden(requirements[at], lessons, today)
+    nothing_is_hidden(requirements[at], lessons, day_judged)
   } else {
     prove verdict.unrequired_failures.has(failure)
   }
@@ -278,14 +279,14 @@ pub proof fn only_later_lessons_look_back(
   requirements: [Requirement],
   requirement: Requirement,
   lessons: [Lesson],
-  today: Date,
+  day_judged: Date,
 ) {
-  require every lesson in lessons { lesson.date <= today }
+  require every lesson in lessons { lesson.date <= day_judged }
 
-  spec assessment = rules.assess(requirement, lessons, today)
-  claim judge(requirements, lessons, today).later_lessons == 0
+  spec assessment = rules.assess(requirement, lessons, day_judged)
+  claim judge(requirements, lessons, day_judged).later_lessons == 0
   claim cite(assessment).later.size == 0
-  claim every entry in assessment.set_aside { entry.reason != :not_yet_happened }
+  claim every entry in assessment.set_aside { entry.reason != :after_day_judged }
 }
 
 fn evidence(assessment: Assessment) -> List<Text> {
@@ -336,7 +337,7 @@ fn cells(citation: Citation) -> List<Text> {
 
 fn explain(reason: Reason, lesson: Lesson, requirement: Requirement) -> Text {
   match reason {
-    :not_yet_happened => "later, not judged"
+    :after_day_judged => "later, not judged"
     :expired => "too old"
     :failed => "restarts the count"
     :prompted => "had help"

@@ -3,7 +3,8 @@
 import unicode
 import server/scenarios { CommandResult }
 import ./drawn_students {
-  Booked, Need, Record, Student, date_in, date_of, days_logged, days_since, today, week_from_today,
+  Booked, Need, Record, Student, date_in, date_of, days_logged, days_since, day_judged,
+  week_from_day_judged,
 }
 
 fn is_named(cell: Str) -> Bool { cell != "" and cell != "any" }
@@ -24,8 +25,8 @@ fn Student.title(self, need: Need) -> Text {
   if need.road.any(is_named) { @lacks(need, []) } else { "any conditions" }
 }
 
-// Walks through the calendar up to `ahead` days after today, keeping a tally that a failure wipes
-// out.
+// Walks through the calendar up to `ahead` days after the day judged, keeping a tally that a
+// failure wipes out.
 fn Student.days_shown(self, need: Need, ahead: Int = 0) -> Int {
   var tally = 0
   for age in reverse -ahead..=need.window - ahead {
@@ -40,7 +41,7 @@ fn Student.days_shown(self, need: Need, ahead: Int = 0) -> Int {
   tally
 }
 
-// Walks back from today to the last day that counts, and stops at any prompt in the need's
+// Walks back from the day judged to the last day that counts, and stops at any prompt in the need's
 // conditions on the way.
 fn Student.warning(self, need: Need) -> Text? {
   if @days_shown(need) < need.times { return none }
@@ -117,7 +118,8 @@ fn Student.evidence(self, need: Need) -> Text {
   text
 }
 
-// Returns the last day on which a need is met, in days after today, or -1 if it isn't met today.
+// Returns the last day on which a need is met, in days after the day judged, or -1 if it isn't met
+// on that day.
 fn Student.met_until(self, need: Need) -> Int {
   var last = -1
   while @days_shown(need, last + 1) >= need.times { last += 1 }
@@ -129,7 +131,9 @@ fn Student.usable(self, need: Need, booked: Booked) -> List<Int> {
   without = @days_shown(need, booked.ahead)
   var usable = List<Int>()
   for day in 0..=booked.ahead {
-    if not booked.days.is_empty() and not booked.days.has(week_from_today[day % 7]) { continue }
+    if not booked.days.is_empty() and not booked.days.has(week_from_day_judged[day % 7]) {
+      continue
+    }
 
     success = Record { age: -day, skill: need.skill, road: need.road, outcome: "alone" }
     tried = Student { ..self, log: @log + [success] }
@@ -198,7 +202,7 @@ pub fn expected_result(student: Student, booked: Booked? = none) -> CommandResul
 
   ready = judged.filter(skill => not unmet.any(need => need.skill == skill))
   var stdout: Text = if unmet.is_empty() { "READY" } else { "NOT READY" }
-  stdout.add(" on {today}: {ready.size} of {count_of(judged.size, "skill")} ready\n")
+  stdout.add(" on {day_judged}: {ready.size} of {count_of(judged.size, "skill")} ready\n")
   later = student.log.count(record => record.age < 0)
   if later > 0 {
     stdout.add("Looking back: {count_of(later, "later lesson")} not judged\n")

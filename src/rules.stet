@@ -4,7 +4,7 @@ import ./records { Lesson, Outcome, Requirement }
 
 // Why a lesson in the required skill doesn't count.
 pub type Reason =
-  | not_yet_happened
+  | after_day_judged
   | expired
   | failed
   | prompted
@@ -19,18 +19,18 @@ pub data Assessment { requirement: Requirement, counted: List<Lesson>, set_aside
 
 pub fn Assessment.is_met(self) -> Bool { @counted.size >= @requirement.times }
 
-// Returns the latest day, up to `today`, on which the skill was prompted in the requirement's
+// Returns the latest day, up to `day_judged`, on which the skill was prompted in the requirement's
 // conditions after the last day that counts. It's none for a requirement that isn't met.
-pub fn Assessment.help_since_shown(self, today: Date) -> Date? {
+pub fn Assessment.help_since_shown(self, day_judged: Date) -> Date? {
   claim if result is some(day) {
     @counted.size >= @requirement.times and any entry in @set_aside {
-      entry.lesson.date == day and is_help_after(entry.lesson, @counted, @requirement, today)
+      entry.lesson.date == day and is_help_after(entry.lesson, @counted, @requirement, day_judged)
     }
   }
 
   claim every entry in @set_aside {
     if @counted.size >= @requirement.times
-        and is_help_after(entry.lesson, @counted, @requirement, today) {
+        and is_help_after(entry.lesson, @counted, @requirement, day_judged) {
       result is some(day) and entry.lesson.date <= day
     }
   }
@@ -41,7 +41,7 @@ pub fn Assessment.help_since_shown(self, today: Date) -> Date? {
   @set_aside
     .filter_map(entry => {
       lesson = entry.lesson
-      is_recent_help = lesson.outcome == :prompted and last_shown < lesson.date <= today
+      is_recent_help = lesson.outcome == :prompted and last_shown < lesson.date <= day_judged
       if is_recent_help and fits(lesson, @requirement) { lesson.date } else { none }
     })
     .max()
@@ -51,10 +51,10 @@ spec fn is_help_after(
   lesson: Lesson,
   counted: [Lesson],
   requirement: Requirement,
-  today: Date,
+  day_judged: Date,
 ) -> Bool {
   lesson.outcome == :prompted
-    and lesson.date <= today
+    and lesson.date <= day_judged
     and (every condition in requirement.conditions { lesson.conditions.has(condition) })
     and every shown in counted { shown.date < lesson.date }
 }
@@ -68,13 +68,13 @@ pub spec fn demonstrates(
   lesson: Lesson,
   requirement: Requirement,
   lessons: [Lesson],
-  today: Date,
+  day_judged: Date,
 ) -> Bool {
   lesson.skill == requirement.skill
     and lesson.outcome == :alone
-    and 0 <= time.days_between(lesson.date, today) <= requirement.within_days
+    and 0 <= time.days_between(lesson.date, day_judged) <= requirement.within_days
     and (every condition in requirement.conditions { lesson.conditions.has(condition) })
-    and every other in lessons { other.date > today or not undoes(other, lesson) }
+    and every other in lessons { other.date > day_judged or not undoes(other, lesson) }
 }
 
 // A failure undoes the successes up to and including its day, and a prompt only those of its day.
@@ -93,18 +93,18 @@ pub spec fn is_true_reason(
   requirement: Requirement,
   lessons: [Lesson],
   counted: [Lesson],
-  today: Date,
+  day_judged: Date,
 ) -> Bool {
   match reason {
-    :not_yet_happened => lesson.date > today
-    :expired => time.days_between(lesson.date, today) > requirement.within_days
+    :after_day_judged => lesson.date > day_judged
+    :expired => time.days_between(lesson.date, day_judged) > requirement.within_days
     :failed => lesson.outcome == :failed
     :prompted => lesson.outcome == :prompted
     :other_conditions => any condition in requirement.conditions {
       not lesson.conditions.has(condition)
     }
     :not_after_failure(day) =>
-      lesson.date <= day <= today and is_recorded(lessons, lesson.skill, :failed, day)
+      lesson.date <= day <= day_judged and is_recorded(lessons, lesson.skill, :failed, day)
     :prompted_that_day => is_recorded(lessons, lesson.skill, :prompted, lesson.date)
     :day_already_counted => any cited in counted { cited.date == lesson.date }
   }
@@ -116,11 +116,11 @@ pub spec fn is_recorded(lessons: [Lesson], skill: Text, outcome: Outcome, day: D
   }
 }
 
-// What went wrong in one skill, whatever the conditions were. A failure after `today` is left out,
-// and a later prompt does no harm, as it only affects its own day.
+// What went wrong in one skill, whatever the conditions were. A failure after `day_judged` is left
+// out, and a later prompt does no harm, as it only affects its own day.
 type Setbacks { last_failure: Date?, prompted_days: Set<Date> }
 
-fn find_setbacks(lessons: [Lesson], skill: Str, today: Date) -> Setbacks {
+fn find_setbacks(lessons: [Lesson], skill: Str, day_judged: Date) -> Setbacks {
   claim every day: Date {
     result.prompted_days.has(day) == any lesson in lessons {
       lesson.skill == skill and lesson.outcome == :prompted and lesson.date == day
@@ -128,19 +128,19 @@ fn find_setbacks(lessons: [Lesson], skill: Str, today: Date) -> Setbacks {
   }
 
   claim every lesson in lessons {
-    if lesson.skill == skill and lesson.outcome == :failed and lesson.date <= today {
+    if lesson.skill == skill and lesson.outcome == :failed and lesson.date <= day_judged {
       result.last_failure is some(day) and lesson.date <= day
     }
   }
 
   claim if result.last_failure is some(day) {
-    day <= today and any lesson in lessons {
+    day <= day_judged and any lesson in lessons {
       lesson.skill == skill and lesson.outcome == :failed and lesson.date == day
     }
   }
 
   failures = lessons.filter(
-    lesson => lesson.skill == skill and lesson.outcome == :failed and lesson.date <= today
+    lesson => lesson.skill == skill and lesson.outcome == :failed and lesson.date <= day_judged
   )
   prompts = lessons.filter(lesson => lesson.skill == skill and lesson.outcome == :prompted)
   Setbacks {
@@ -149,9 +149,14 @@ fn find_setbacks(lessons: [Lesson], skill: Str, today: Date) -> Setbacks {
   }
 }
 
-fn objection(lesson: Lesson, requirement: Requirement, setbacks: Setbacks, today: Date) -> Reason? {
-  age = time.days_between(lesson.date, today)
-  if age < 0 { return :not_yet_happened }
+fn objection(
+  lesson: Lesson,
+  requirement: Requirement,
+  setbacks: Setbacks,
+  day_judged: Date,
+) -> Reason? {
+  age = time.days_between(lesson.date, day_judged)
+  if age < 0 { return :after_day_judged }
   if age > requirement.within_days { return :expired }
 
   match lesson.outcome {
@@ -168,19 +173,19 @@ fn objection(lesson: Lesson, requirement: Requirement, setbacks: Setbacks, today
 }
 
 // Sorts the lessons in the required skill into those that count and those that don't.
-pub fn assess(requirement: Requirement, lessons: [Lesson], today: Date) -> Assessment {
+pub fn assess(requirement: Requirement, lessons: [Lesson], day_judged: Date) -> Assessment {
   claim result.requirement == requirement
 
   // Only real demonstrations count, and no day counts twice.
   claim every lesson in result.counted {
-    lessons.has(lesson) and demonstrates(lesson, requirement, lessons, today)
+    lessons.has(lesson) and demonstrates(lesson, requirement, lessons, day_judged)
   }
 
   claim result.counted.all_distinct(lesson => lesson.date)
 
   // No day with a demonstration is missed.
   claim every lesson in lessons {
-    if demonstrates(lesson, requirement, lessons, today) {
+    if demonstrates(lesson, requirement, lessons, day_judged) {
       any cited in result.counted { cited.date == lesson.date }
     }
   }
@@ -198,10 +203,10 @@ pub fn assess(requirement: Requirement, lessons: [Lesson], today: Date) -> Asses
 
   // Each lesson that doesn't count comes with a reason that's true.
   claim every entry in result.set_aside {
-    is_true_reason(entry.reason, entry.lesson, requirement, lessons, result.counted, today)
+    is_true_reason(entry.reason, entry.lesson, requirement, lessons, result.counted, day_judged)
   }
 
-  setbacks = find_setbacks(lessons, requirement.skill, today)
+  setbacks = find_setbacks(lessons, requirement.skill, day_judged)
   var counted = List<Lesson>(), set_aside = List<SetAside>(), counted_days = Set<Date>()
   for at, lesson in lessons {
     invariant every day: Date {
@@ -209,12 +214,12 @@ pub fn assess(requirement: Requirement, lessons: [Lesson], today: Date) -> Asses
     }
 
     invariant every earlier in lessons[..at] {
-      if demonstrates(earlier, requirement, lessons, today) { counted_days.has(earlier.date) }
+      if demonstrates(earlier, requirement, lessons, day_judged) { counted_days.has(earlier.date) }
     }
 
     if lesson.skill != requirement.skill { continue }
 
-    if objection(lesson, requirement, setbacks, today) is some(reason) {
+    if objection(lesson, requirement, setbacks, day_judged) is some(reason) {
       set_aside.push(SetAside { lesson, reason })
     } else if counted_days.has(lesson.date) {
       set_aside.push(SetAside { lesson, reason: :day_already_counted })

@@ -26,7 +26,7 @@ test "a success counts from its own day to the last day of the window" {
   assessment =
     assess_merging([merge(-31, :alone), merge(-30, :alone), merge(0, :alone), merge(1, :alone)])
   expect assessment.counted == [merge(-30, :alone), merge(0, :alone)]
-  expect assessment.reasons() == [:expired, :not_yet_happened]
+  expect assessment.reasons() == [:expired, :after_day_judged]
 }
 
 test "every required condition has to hold in the same lesson" {
@@ -70,14 +70,14 @@ test "a failure in any conditions restarts the count on the next day" {
 test "a later lesson neither helps nor harms" (outcome: Outcome) {
   assessment = assess_merging([merge(1, outcome), merge(0, :alone)])
   expect assessment.counted == [merge(0, :alone)]
-  expect assessment.reasons() == [:not_yet_happened]
+  expect assessment.reasons() == [:after_day_judged]
 }
 
 test "a later failure doesn't hide an earlier one, even on the day itself" {
   failed_on = each(0, -3)
   assessment = assess_merging([merge(-5, :alone), merge(failed_on, :failed), merge(1, :failed)])
   expect assessment.counted.is_empty()
-  expect assessment.reasons() == [:not_after_failure(day(failed_on)), :failed, :not_yet_happened]
+  expect assessment.reasons() == [:not_after_failure(day(failed_on)), :failed, :after_day_judged]
 }
 
 test "other skills neither help nor harm" (outcome: Outcome) {

@@ -4,25 +4,25 @@ import ./records { Lesson, Requirement }
 import ./rules { Assessment }
 
 pub data Verdict {
-  today: Date,
+  day_judged: Date,  // This is today, unless --on names an earlier or a later day.
   assessments: List<Assessment>,
-  later_lessons: Size,  // How many lessons, in any skill, came after `today` and weren't judged.
+  later_lessons: Size,                // How many lessons, in any skill, came after the day judged.
   unrequired_failures: List<Lesson>,  // No assessment cites these, and they change no verdict.
 }
 
-pub fn judge(requirements: [Requirement], lessons: [Lesson], today: Date) -> Verdict {
-  claim result.today == today and result.assessments.size == requirements.size
+pub fn judge(requirements: [Requirement], lessons: [Lesson], day_judged: Date) -> Verdict {
+  claim result.day_judged == day_judged and result.assessments.size == requirements.size
   claim every at, requirement in requirements {
-    result.assessments[at] == rules.assess(requirement, lessons, today)
+    result.assessments[at] == rules.assess(requirement, lessons, day_judged)
   }
 
-  claim result.later_lessons == lessons.count(lesson => lesson.date > today)
+  claim result.later_lessons == lessons.count(lesson => lesson.date > day_judged)
   claim result.unrequired_failures == find_unrequired_failures(requirements, lessons)
 
   Verdict {
-    today,
-    assessments: requirements.map(requirement => rules.assess(requirement, lessons, today)),
-    later_lessons: lessons.count(lesson => lesson.date > today),
+    day_judged,
+    assessments: requirements.map(requirement => rules.assess(requirement, lessons, day_judged)),
+    later_lessons: lessons.count(lesson => lesson.date > day_judged),
     unrequired_failures: find_unrequired_failures(requirements, lessons),
   }
 }
@@ -82,14 +82,14 @@ pub fn Verdict.is_ready(self) -> Bool {
 }
 
 test "a skill needs all of its requirements, and the student needs every skill" {
-  today = Date.of(2024, 3, 10) else panic("that's a date")
+  day_judged = Date.of(2024, 3, 10) else panic("that's a date")
   parking = Requirement { skill: "parking", conditions: [], times: 1, within_days: 0 }
   merging = Requirement { ..parking, skill: "merging" }
-  parked = Lesson { line: 2, date: today, skill: "parking", conditions: [], outcome: :alone }
+  parked = Lesson { line: 2, date: day_judged, skill: "parking", conditions: [], outcome: :alone }
   lessons = [parked, Lesson { ..parked, line: 3, skill: "merging" }]
-  expect judge([parking, merging], lessons, today).is_ready()
+  expect judge([parking, merging], lessons, day_judged).is_ready()
 
-  verdict = judge([merging, parking, Requirement { ..merging, times: 2 }], lessons, today)
+  verdict = judge([merging, parking, Requirement { ..merging, times: 2 }], lessons, day_judged)
   expect verdict.skills() == ["merging", "parking"]
   expect verdict.is_ready_in("parking")
   expect not verdict.is_ready_in("merging") and not verdict.is_ready()

@@ -3,7 +3,7 @@ import random
 import server/scenarios { CommandResult, run_command }
 import ./command_helpers { with_files }
 import ./drawn_files { add_marks, write_lessons, write_requirements }
-import ./drawn_students { add_later_lessons, date_in, draw_booking, draw_student, today }
+import ./drawn_students { add_later_lessons, date_in, draw_booking, draw_student, day_judged }
 import ./report_model { expected_plan, expected_result }
 
 test "the whole report and the exit code match the model" (seed: u64) with scenarios {
@@ -14,10 +14,10 @@ test "the whole report and the exit code match the model" (seed: u64) with scena
       var student = draw_student(edit rng)
       write_requirements(edit rng, student)
       write_lessons(edit rng, edit student)
-      expect run_command("log needs --on {today}") == expected_result(student)
+      expect run_command("log needs --on {day_judged}") == expected_result(student)
 
       booked = draw_booking(edit rng)
-      var options = "--on {today} --test {date_in(booked.ahead)}"
+      var options = "--on {day_judged} --test {date_in(booked.ahead)}"
       if not booked.days.is_empty() { options.add(" --days {booked.days.join(",")}") }
       expect run_command("log needs {options}") == expected_result(student, booked)
     }
@@ -40,11 +40,11 @@ test "looking back matches the model, and gives the verdict of the time" (seed: 
       var student = draw_student(edit rng)
       write_requirements(edit rng, student)
       write_lessons(edit rng, edit student)
-      at_the_time = run_command("log needs --on {today}")
+      at_the_time = run_command("log needs --on {day_judged}")
 
       add_later_lessons(edit rng, edit student)
       write_lessons(edit rng, edit student)
-      looking_back = run_command("log needs --on {today}")
+      looking_back = run_command("log needs --on {day_judged}")
       expect looking_back == expected_result(student)
       expect looking_back.exit_code == at_the_time.exit_code
       expect verdicts(looking_back) == verdicts(at_the_time)
@@ -103,7 +103,7 @@ test "the bookings that are drawn reach every kind of plan" {
     "not met; show",
     "not met; needs",
     "1 of 1 lesson day ",
-    "from {today}",
+    "from {day_judged}",
     "has 0 usable",
     "has 1 usable",
     "Ready until",
@@ -122,7 +122,7 @@ test "invisible marks change nothing, wherever they are in either file" (seed: u
       write_lessons(edit rng, edit student)
       add_marks(edit rng, "needs")
       add_marks(edit rng, "log")
-      expect run_command("log needs --on {today}") == expected_result(student)
+      expect run_command("log needs --on {day_judged}") == expected_result(student)
     }
   })
 }
