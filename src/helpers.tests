@@ -1,5 +1,6 @@
 // What several modules' tests share. command_helpers.tests has the helpers that run the command.
 import time { Date }
+import ./lesson_dates
 import ./logbook
 import ./records { Condition, Lesson, Outcome }
 import ./sheet { Unclear }
@@ -21,7 +22,7 @@ pub fn merge(day_number: Int, outcome: Outcome, conditions: List<Condition> = [d
 pub fn verdict_on(needs: Str, log: Str, today: Date, on: Date? = none) -> Verdict {
   day_judged = on else today
   course = syllabus.read(needs)
-  lessons = logbook.read(log, course, today, day_judged.year)
+  lessons = logbook.read(log, course, lesson_dates.allowed(today, day_judged, is_planning: false))
   verdict.judge(course.requirements, lessons, day_judged)
 }
 

@@ -102,3 +102,10 @@ test "judging a day centuries ahead doesn't let in a lesson after today" with sc
   expect run_on(night_needs, night_log + "2999-05-01,merging,dark,alone\n", "--on 2999-06-01")
     == refused(["log: line 4: the date 2999-05-01 is after 2027-03-01"])
 }
+
+test "in the calendar's first century, no lesson is too long ago" with scenarios {
+  log = "{log_header}0000-01-01,merging,dark,alone\n"
+  expect run_on(night_needs, log, "--on {each("0000-01-01", "0099-12-31")}").exit_code == 1
+  expect run_on(night_needs, log, "--on 0100-01-01")
+    == refused(["log: line 2: the date 0000-01-01 is too long ago"])
+}

@@ -1,6 +1,7 @@
 // Reads the lessons file. A record that's unclear might be a failure, so none is ever skipped:
 // the whole file is refused instead.
 import time { Date }
+import ./lesson_dates { DateRange }
 import ./records { Lesson, Outcome }
 import ./sheet { Row }
 import ./syllabus { Syllabus, names_conditions, read_conditions }
@@ -21,8 +22,7 @@ pub spec fn records(row: Row, kinds: [Text], lesson: Lesson) -> Bool {
     and names_conditions(row, kinds, lesson.conditions)
 }
 
-// No lesson may be dated after `last_day`, or a century or more before `year`.
-pub fn read(text: Str, course: Syllabus, last_day: Date, year: Int) -> List<Lesson> {
+pub fn read(text: Str, course: Syllabus, dates: DateRange) -> List<Lesson> {
   // No column is missing, and none goes unread.
   claim if succeeds {
     sheet.open(text) returns file and every column: Text {
@@ -45,13 +45,9 @@ pub fn read(text: Str, course: Syllabus, last_day: Date, year: Int) -> List<Less
   }
 
   claim if succeeds {
-    every lesson in result { course.skills.has(lesson.skill) and lesson.date <= last_day }
-  }
-
-  // Only one century is accepted up to `year`, so a date in the wrong one can't pass for an old
-  // one.
-  claim if succeeds {
-    every lesson in result { year - 99 <= lesson.date.year <= last_day.year }
+    every lesson in result {
+      course.skills.has(lesson.skill) and dates.earliest <= lesson.date <= dates.latest
+    }
   }
 
   file = sheet.open(text)
@@ -68,25 +64,24 @@ pub fn read(text: Str, course: Syllabus, last_day: Date, year: Int) -> List<Less
     )
   }
 
-  file.read_rows(row => read_lesson(row, course, last_day, year))
+  file.read_rows(row => read_lesson(row, course, dates))
 }
 
-fn read_lesson(row: Row, course: Syllabus, last_day: Date, year: Int) -> Lesson {
+fn read_lesson(row: Row, course: Syllabus, dates: DateRange) -> Lesson {
   claim if succeeds { records(row, course.condition_kinds, result) }
   claim if succeeds {
     (result.outcome == :alone) == (row.cell("outcome") == "alone")
   }
 
-  claim if succeeds { course.skills.has(result.skill) and result.date <= last_day }
-  claim if succeeds { result.date.year >= year - 99 }
+  claim if succeeds { course.skills.has(result.skill) }
+  claim if succeeds { dates.earliest <= result.date <= dates.latest }
 
   // A row is only refused if it's unclear.
   claim every lesson: Lesson {
     if records(row, course.condition_kinds, lesson)
         and lesson.skill != ""
         and course.skills.has(lesson.skill)
-        and lesson.date <= last_day
-        and lesson.date.year >= year - 99 {
+        and dates.earliest <= lesson.date <= dates.latest {
       succeeds
     }
   }
@@ -94,11 +89,8 @@ fn read_lesson(row: Row, course: Syllabus, last_day: Date, year: Int) -> Lesson 
   date = Date.parse(row.cell("date")) else fail row.problem(
     "the date should be a real day written YYYY-MM-DD, not \"{row.cell("date")}\""
   )
-  if date > last_day { fail row.problem("the date {date} is after {last_day}") }
-
-  // No learner's lessons go back so far. This is a slip such as 0025, and may hide a recent
-  // failure.
-  if date.year + 100 <= year { fail row.problem("the date {date} is too long ago") }
+  if date > dates.latest { fail row.problem("the date {date} is after {dates.latest}") }
+  if date < dates.earliest { fail row.problem("the date {date} is too long ago") }
 
   skill = row.cell("skill")
   if skill.is_empty() { fail row.problem("the skill is blank") }

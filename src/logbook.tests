@@ -1,14 +1,15 @@
 import ./helpers { problems_of }
+import ./lesson_dates
 import ./records { Condition }
 
-const last_day = Date { year: 2024, month: 3, day: 10 }
+const today = Date { year: 2024, month: 3, day: 10 }
 
 fn read_log(text: Str) -> List<Lesson> {
   course = syllabus.read("skill,light,times,within_days\nmerging,dark,1,30\nstopping,,0,") catch _ {
     panic("those requirements are clear")
   }
 
-  read(text, course, last_day, last_day.year)
+  read(text, course, lesson_dates.allowed(today, today, is_planning: false))
 }
 
 fn problems_in(text: Str) -> List<Text> {
@@ -23,8 +24,8 @@ test "records are read by column name" {
     "outcome,light,skill,date\nAlone,Dark,Merging,2024-03-10\nfailed,,stopping,2024-03-10"
   )
     == [
-      Lesson { line: 2, date: last_day, skill: "merging", conditions: [dark], outcome: :alone },
-      Lesson { line: 3, date: last_day, skill: "stopping", conditions: [], outcome: :failed },
+      Lesson { line: 2, date: today, skill: "merging", conditions: [dark], outcome: :alone },
+      Lesson { line: 3, date: today, skill: "stopping", conditions: [], outcome: :failed },
     ]
 }
 

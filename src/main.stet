@@ -6,6 +6,7 @@ import system
 import time { Date }
 import zone
 import ./booking
+import ./lesson_dates
 import ./logbook
 import ./plan
 import ./report
@@ -75,16 +76,15 @@ fn run(options: Options) -> Bool {
     }
   }
 
-  // Lessons may go up to today, but for a plan none may be later than the day judged either.
-  claim before logbook.read(text, course, last_day, year) {
+  // The lessons' dates are limited by the real date, the day judged, and whether there's a plan.
+  claim before logbook.read(text, course, dates) {
     (any io.read_text(path, _) returned contents {
       path == options.lessons.path() and text == contents
     })
       and last syllabus.read returned given
       and identical(course, given)
       and last local_date returned today
-      and last_day == (if options.test is none { today } else { min(options.on else today, today) })
-      and year == min(options.on else today, today).year
+      and dates == lesson_dates.allowed(today, options.on else today, options.test is not none)
   }
 
   // All that was read is judged, on the day that was asked for.
@@ -125,14 +125,8 @@ fn run(options: Options) -> Bool {
   }
 
   course = read_file(options.requirements, text => syllabus.read(text))
-
-  // Looking ahead to a test day mustn't let in a lesson that hasn't happened yet.
-  last_judged = min(day_judged, today)
-
-  // Looking back lets in the lessons since, but a plan has to start from the latest records.
-  last_day = if booked is none { today } else { last_judged }
-  lessons =
-    read_file(options.lessons, text => logbook.read(text, course, last_day, last_judged.year))
+  dates = lesson_dates.allowed(today, day_judged, is_planning: booked is not none)
+  lessons = read_file(options.lessons, text => logbook.read(text, course, dates))
 
   outcome = verdict.judge(course.requirements, lessons, day_judged)
   planned = booked.map(given => plan.make(outcome, given))
