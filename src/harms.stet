@@ -4,7 +4,7 @@ import ./logbook
 import ./records { Condition, Lesson, Requirement }
 import ./rules { assess, demonstrates }
 import ./sheet { Row }
-import ./syllabus
+import ./syllabus { Syllabus }
 import ./verdict { judge }
 
 // In terms of the files' own cells: a row only counts if it says "alone", and repeats every
@@ -120,7 +120,7 @@ pub proof fn later_lessons_change_no_count(
 
 // So they never change that day's verdict, on the student or on any skill.
 pub proof fn later_lessons_change_no_verdict(
-  requirements: [Requirement],
+  course: Syllabus,
   before: [Lesson],
   after: [Lesson],
   day_judged: Date,
@@ -128,15 +128,15 @@ pub proof fn later_lessons_change_no_verdict(
 ) {
   require keeps_the_past(before, after, day_judged), keeps_the_past(after, before, day_judged)
 
-  spec at_the_time = judge(requirements, before, day_judged)
-  spec looking_back = judge(requirements, after, day_judged)
+  spec at_the_time = judge(course, before, day_judged)
+  spec looking_back = judge(course, after, day_judged)
   claim looking_back.is_ready() == at_the_time.is_ready()
   claim looking_back.is_ready_in(skill) == at_the_time.is_ready_in(skill)
 
-  prove every at in 0..requirements.size {
+  prove every at in 0..course.requirements.size {
     looking_back.assessments[at].counted.size == at_the_time.assessments[at].counted.size
   } by {
-    later_lessons_change_no_count(requirements[at], before, after, day_judged)
+    later_lessons_change_no_count(course.requirements[at], before, after, day_judged)
   }
 }
 

@@ -23,7 +23,7 @@ pub fn verdict_on(needs: Str, log: Str, today: Date, on: Date? = none) -> Verdic
   day_judged = on else today
   course = syllabus.read(needs)
   lessons = logbook.read(log, course, lesson_dates.allowed(today, day_judged, is_planning: false))
-  verdict.judge(course.requirements, lessons, day_judged)
+  verdict.judge(course, lessons, day_judged)
 }
 
 // Returns each problem that a reader fails with, as "LINE: MESSAGE".

@@ -88,13 +88,18 @@ fn run(options: Options) -> Bool {
   }
 
   // All that was read is judged, on the day that was asked for.
-  claim before verdict.judge(requirements, lessons, day_judged) {
-    last syllabus.read returned course
-      and requirements == course.requirements
+  claim before verdict.judge(course, lessons, day_judged) {
+    last syllabus.read returned given
+      and identical(course, given)
       and last logbook.read returned recorded
       and lessons == recorded
       and last local_date returned today
       and day_judged == (options.on else today)
+  }
+
+  // Every lesson is in a listed skill, so each is either judged or in one that isn't required.
+  claim before verdict.judge(course, lessons, _) {
+    every lesson in lessons { course.skills.has(lesson.skill) }
   }
 
   // A plan is for the test and the lesson days that were given, and starts on the day judged.
@@ -108,14 +113,9 @@ fn run(options: Options) -> Bool {
   // The answer, and all that's printed, come from that verdict. A booking only adds its plan.
   claim if succeeds {
     last verdict.judge returned judged
-      and last syllabus.read returned course
       and last booking.read returned booked
       and result == judged.is_ready()
-      and io.printed() == report.render(
-        judged,
-        course.not_required(),
-        booked.map(given => plan.make(judged, given)),
-      )
+      and io.printed() == report.render(judged, booked.map(given => plan.make(judged, given)))
   }
 
   today = local_date()
@@ -128,9 +128,9 @@ fn run(options: Options) -> Bool {
   dates = lesson_dates.allowed(today, day_judged, is_planning: booked is not none)
   lessons = read_file(options.lessons, text => logbook.read(text, course, dates))
 
-  outcome = verdict.judge(course.requirements, lessons, day_judged)
+  outcome = verdict.judge(course, lessons, day_judged)
   planned = booked.map(given => plan.make(outcome, given))
-  io.write_stdout(report.render(outcome, course.not_required(), planned))
+  io.write_stdout(report.render(outcome, planned))
   outcome.is_ready()
 }
 

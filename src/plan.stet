@@ -2,8 +2,9 @@
 import time { Date }
 import ./booking { Booking }
 import ./outlook { Outlook, Prospect, Standing }
-import ./records { Lesson, Requirement }
+import ./records { Lesson }
 import ./rules { assess }
+import ./syllabus { Syllabus }
 import ./verdict { Verdict, judge }
 
 pub data Plan {
@@ -88,17 +89,17 @@ pub spec fn is_exact(ahead: Outlook, lessons: [Lesson], day_judged: Date, booked
 
 // Each requirement has its own outlook, in the file's order.
 pub proof fn outlooks_are_exact(
-  requirements: [Requirement],
+  course: Syllabus,
   lessons: [Lesson],
   day_judged: Date,
   booked: Booking,
   at: Size,
 ) {
-  require at < requirements.size, every lesson in lessons { lesson.date <= day_judged }
+  require at < course.requirements.size, every lesson in lessons { lesson.date <= day_judged }
   require 0 <= time.days_between(day_judged, booked.test_day) <= 365
 
-  spec requirement = requirements[at]
-  spec ahead = make(judge(requirements, lessons, day_judged), booked).outlooks[at]
+  spec requirement = course.requirements[at]
+  spec ahead = make(judge(course, lessons, day_judged), booked).outlooks[at]
   claim ahead.requirement == requirement
   claim if assess(requirement, lessons, booked.test_day) returns _ {
     is_exact(ahead, lessons, day_judged, booked)
@@ -112,19 +113,19 @@ pub proof fn outlooks_are_exact(
 
 // With no new records, a requirement is met just from the day judged to its `met_until`.
 pub proof fn met_until_is_the_last_day(
-  requirements: [Requirement],
+  course: Syllabus,
   lessons: [Lesson],
   day_judged: Date,
   booked: Booking,
   at: Size,
   later: Date,
 ) {
-  require at < requirements.size,
+  require at < course.requirements.size,
     day_judged <= later,
     every lesson in lessons { lesson.date <= day_judged }
 
-  spec requirement = requirements[at]
-  spec until = make(judge(requirements, lessons, day_judged), booked).outlooks[at].met_until
+  spec requirement = course.requirements[at]
+  spec until = make(judge(course, lessons, day_judged), booked).outlooks[at].met_until
   claim (until is none)
     == (assess(requirement, lessons, day_judged).counted.size < requirement.times)
   claim (until is some(last) and later <= last)

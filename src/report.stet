@@ -7,37 +7,33 @@ import ./outlook { Outlook, Prospect }
 import ./plan { Plan }
 import ./records { Condition, Lesson, Requirement }
 import ./rules { Assessment, Reason }
-import ./verdict { Verdict, judge }
+import ./syllabus { Syllabus }
+import ./verdict { NotRequired, Verdict, judge }
 
 // The claims use this in place of `is_met`, so that one slip can't change both.
 spec fn falls_short(assessment: Assessment) -> Bool {
   assessment.counted.size < assessment.requirement.times
 }
 
-pub fn render(verdict: Verdict, not_required: [Text], planned: Plan? = none) -> Text {
+pub fn render(verdict: Verdict, planned: Plan? = none) -> Text {
   // Names come from the files, and mustn't be able to rewrite the screen.
-  report_lines(verdict, not_required, planned)
-    .map(line => printf.replace_control_chars(line) + "\n")
-    .join("")
+  report_lines(verdict, planned).map(line => printf.replace_control_chars(line) + "\n").join("")
 }
 
-fn report_lines(verdict: Verdict, not_required: [Text], planned: Plan?) -> List<Text> {
+fn report_lines(verdict: Verdict, planned: Plan?) -> List<Text> {
   // The summary comes first, and every required skill has its section. A plan only adds lines.
   claim result
     == summary(verdict)
       + warning(verdict)
-      + (if not_required.size > 0 { ["Not required: {not_required.join(", ")}"] } else { [] })
-      + verdict.unrequired_failures.map(failure => failure_line(failure))
+      + not_required_lines(verdict.not_required)
       + (if planned is some(given) { plan_lines(given) } else { [] })
       + verdict.skills().flat_map(skill => section(verdict, skill))
 
-  claim every failure in verdict.unrequired_failures {
+  claim every failure in verdict.not_required.failures {
     result.has("  {failure.skill} failed on {failure.date} (line {failure.line})")
   }
 
-  var lines = summary(verdict) + warning(verdict)
-  if not not_required.is_empty() { lines.push("Not required: {not_required.join(", ")}") }
-  lines.append(verdict.unrequired_failures.map(failure => failure_line(failure)))
+  var lines = summary(verdict) + warning(verdict) + not_required_lines(verdict.not_required)
   if planned is some(given) { lines.append(plan_lines(given)) }
 
   lines + verdict.skills().flat_map(skill => section(verdict, skill))
@@ -105,6 +101,20 @@ fn help_line(assessment: Assessment, day_judged: Date) -> Text? {
   day = try assessment.help_since_shown(day_judged)
   requirement = assessment.requirement
   "  {requirement.skill} ({describe(requirement.conditions)}) on {day}"
+}
+
+fn not_required_lines(listed: NotRequired) -> List<Text> {
+  claim result
+    == (if listed.skills.size > 0 { ["Not required: {listed.skills.join(", ")}"] } else { [] })
+      + listed.failures.map(failure => failure_line(failure))
+
+  claim every failure in listed.failures {
+    result.has("  {failure.skill} failed on {failure.date} (line {failure.line})")
+  }
+
+  var lines = List<Text>()
+  if not listed.skills.is_empty() { lines.push("Not required: {listed.skills.join(", ")}") }
+  lines + listed.failures.map(failure => failure_line(failure))
 }
 
 fn failure_line(failure: Lesson) -> Text {
@@ -249,34 +259,33 @@ pub proof fn nothing_is_hidden(requirement: Requirement, lessons: [Lesson], day_
 
 // Nor can a failure hide by having no requirement. It has a row under one, or a line of its own.
 pub proof fn every_failure_is_shown(
-  requirements: [Requirement],
+  course: Syllabus,
   lessons: [Lesson],
   day_judged: Date,
-  not_required: [Text],
   planned: Plan?,
   failure: Lesson,
 ) {
-  require lessons.has(failure), failure.outcome == :failed
+  require lessons.has(failure), failure.outcome == :failed, course.skills.has(failure.skill)
 
-  spec verdict = judge(requirements, lessons, day_judged)
+  spec verdict = judge(course, lessons, day_judged)
   spec own_line = "  {failure.skill} failed on {failure.date} (line {failure.line})"
   spec judged = verdict.assessments.find_where(each => each.requirement.skill == failure.skill)
   claim if judged is some(at) {
     any row in cite(verdict.assessments[at]).rows { row.lesson == failure }
   }
 
-  claim if judged is none { report_lines(verdict, not_required, planned).has(own_line) }
+  claim if judged is none { report_lines(verdict, planned).has(own_line) }
 
   if judged is some(at) {
-    nothing_is_hidden(requirements[at], lessons, day_judged)
+    nothing_is_hidden(course.requirements[at], lessons, day_judged)
   } else {
-    prove verdict.unrequired_failures.has(failure)
+    prove verdict.not_required.failures.has(failure)
   }
 }
 
 // With no lesson after the day judged, nothing is counted, listed or remarked on as later.
 pub proof fn only_later_lessons_look_back(
-  requirements: [Requirement],
+  course: Syllabus,
   requirement: Requirement,
   lessons: [Lesson],
   day_judged: Date,
@@ -284,7 +293,7 @@ pub proof fn only_later_lessons_look_back(
   require every lesson in lessons { lesson.date <= day_judged }
 
   spec assessment = rules.assess(requirement, lessons, day_judged)
-  claim judge(requirements, lessons, day_judged).later_lessons == 0
+  claim judge(course, lessons, day_judged).later_lessons == 0
   claim cite(assessment).later.size == 0
   claim every entry in assessment.set_aside { entry.reason != :after_day_judged }
 }

@@ -5,7 +5,7 @@ const today = Date { year: 2024, month: 3, day: 10 }
 
 fn report_on(requirements: Str, records: Str, on: Date? = none) -> Text {
   needs = "skill,light,weather,times,within_days\n{requirements}"
-  render(verdict_on(needs, "date,skill,light,weather,outcome\n{records}", today, on), [])
+  render(verdict_on(needs, "date,skill,light,weather,outcome\n{records}", today, on))
 }
 
 test "each lesson is cited in date order, with why it does or doesn't count" {

@@ -14,13 +14,13 @@ pub data Syllabus {
   condition_kinds: List<Text>,
 }
 
-pub fn Syllabus.not_required(self) -> List<Text> {
+pub fn Syllabus.not_required(self) -> Set<Text> {
   claim every skill: Text {
     result.has(skill)
       == (@skills.has(skill) and every requirement in @requirements { requirement.skill != skill })
   }
 
-  @skills.difference(Set.of(@requirements.map(requirement => requirement.skill))).keys()
+  @skills.difference(Set.of(@requirements.map(requirement => requirement.skill)))
 }
 
 type Entry = required(Requirement) | not_required(skill: Text)

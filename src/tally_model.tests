@@ -56,7 +56,7 @@ test "the printed verdicts match the model" (
     lessons.add("{date},{record.skill.name},{cell(record.light)},{record.outcome.name}\n")
   }
 
-  printed = report.render(verdict_on(requirements, lessons, today), [])
+  printed = report.render(verdict_on(requirements, lessons, today))
   expect printed.starts_with(if unready.is_empty() { "READY" } else { "NOT READY" })
   for skill in Skill.all {
     status = if unready.has(skill) { "NEEDS PRACTICE" } else { "READY" }

@@ -52,5 +52,5 @@ test "a stray or missing character in a failure record never makes the student r
 
   // Refusing the file is safe.
   judged = verdict_on(requirements, lessons, today) catch _ { return }
-  expect report.render(judged, []).starts_with("NOT READY")
+  expect report.render(judged).starts_with("NOT READY")
 }

@@ -2,45 +2,56 @@
 import time { Date }
 import ./records { Lesson, Requirement }
 import ./rules { Assessment }
+import ./syllabus { Syllabus }
+
+// The skills that are listed with 0 times, and the failures in them, which change no verdict.
+pub type NotRequired {
+  pub readonly skills: List<Text>,      // These are in the requirements file's order.
+  pub readonly failures: List<Lesson>,  // These are sorted by date, and then by line.
+}
+  // No failure can be printed without its skill's name above it.
+  claim every failure in @failures { @skills.has(failure.skill) }
 
 pub data Verdict {
   day_judged: Date,  // This is today, unless --on names an earlier or a later day.
   assessments: List<Assessment>,
-  later_lessons: Size,                // How many lessons, in any skill, came after the day judged.
-  unrequired_failures: List<Lesson>,  // No assessment cites these, and they change no verdict.
+  later_lessons: Size,  // How many lessons, in any skill, came after the day judged.
+  not_required: NotRequired,
 }
 
-pub fn judge(requirements: [Requirement], lessons: [Lesson], day_judged: Date) -> Verdict {
-  claim result.day_judged == day_judged and result.assessments.size == requirements.size
-  claim every at, requirement in requirements {
+pub fn judge(course: Syllabus, lessons: [Lesson], day_judged: Date) -> Verdict {
+  claim result.day_judged == day_judged and result.assessments.size == course.requirements.size
+  claim every at, requirement in course.requirements {
     result.assessments[at] == rules.assess(requirement, lessons, day_judged)
   }
 
   claim result.later_lessons == lessons.count(lesson => lesson.date > day_judged)
-  claim result.unrequired_failures == find_unrequired_failures(requirements, lessons)
+  claim result.not_required == NotRequired(course, lessons)
 
   Verdict {
     day_judged,
-    assessments: requirements.map(requirement => rules.assess(requirement, lessons, day_judged)),
+    assessments: course.requirements.map(each => rules.assess(each, lessons, day_judged)),
     later_lessons: lessons.count(lesson => lesson.date > day_judged),
-    unrequired_failures: find_unrequired_failures(requirements, lessons),
+    not_required: NotRequired(course, lessons),
   }
 }
 
-// Returns the failures in skills that have no requirement, sorted by date and then by line.
-fn find_unrequired_failures(requirements: [Requirement], lessons: [Lesson]) -> List<Lesson> {
-  claim every lesson: Lesson {
-    result.has(lesson)
-      == (lessons.has(lesson)
-        and lesson.outcome == :failed
-        and every requirement in requirements { requirement.skill != lesson.skill })
+fn NotRequired.new(course: Syllabus, lessons: [Lesson]) -> NotRequired {
+  claim every skill: Text {
+    result.skills.has(skill)
+      == (course.skills.has(skill)
+        and every requirement in course.requirements { requirement.skill != skill })
   }
 
-  required = Set.of(requirements.map(requirement => requirement.skill))
-  var failures =
-    lessons.filter(lesson => lesson.outcome == :failed and not required.has(lesson.skill))
+  claim every lesson: Lesson {
+    result.failures.has(lesson)
+      == (lessons.has(lesson) and lesson.outcome == :failed and result.skills.has(lesson.skill))
+  }
+
+  skills = course.not_required()
+  var failures = lessons.filter(lesson => lesson.outcome == :failed and skills.has(lesson.skill))
   failures.sort_by(lesson => (lesson.date, lesson.line))
-  failures
+  NotRequired { skills: skills.keys(), failures }
 }
 
 // Returns the required skills, in the order in which the instructor first named them.
@@ -87,9 +98,13 @@ test "a skill needs all of its requirements, and the student needs every skill" 
   merging = Requirement { ..parking, skill: "merging" }
   parked = Lesson { line: 2, date: day_judged, skill: "parking", conditions: [], outcome: :alone }
   lessons = [parked, Lesson { ..parked, line: 3, skill: "merging" }]
-  expect judge([parking, merging], lessons, day_judged).is_ready()
+  skills = Set.of(lessons.map(lesson => lesson.skill))
+  course = Syllabus { requirements: [parking, merging], skills, condition_kinds: [] }
+  expect judge(course, lessons, day_judged).is_ready()
 
-  verdict = judge([merging, parking, Requirement { ..merging, times: 2 }], lessons, day_judged)
+  merging_twice = Requirement { ..merging, times: 2 }
+  stricter = Syllabus { ..course, requirements: [merging, parking, merging_twice] }
+  verdict = judge(stricter, lessons, day_judged)
   expect verdict.skills() == ["merging", "parking"]
   expect verdict.is_ready_in("parking")
   expect not verdict.is_ready_in("merging") and not verdict.is_ready()
