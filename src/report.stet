@@ -5,7 +5,8 @@ import unicode
 import ./booking
 import ./outlook { Outlook, Prospect }
 import ./plan { Plan }
-import ./records { Condition, Lesson, Requirement }
+import ./records { Lesson, Requirement }
+import ./report/labels { describe, label }
 import ./rules { Assessment, Reason }
 import ./syllabus { Syllabus }
 import ./verdict { NotRequired, Verdict, judge }
@@ -78,7 +79,7 @@ fn shortfall(assessment: Assessment) -> Text {
 
   requirement = assessment.requirement
   days = (requirement.times - assessment.counted.size).with_noun("more day")
-  "  {requirement.skill} ({describe(requirement.conditions)}) on {days}"
+  "  {label(requirement)} on {days}"
 }
 
 fn warning(verdict: Verdict) -> List<Text> {
@@ -99,8 +100,7 @@ fn help_line(assessment: Assessment, day_judged: Date) -> Text? {
   }
 
   day = try assessment.help_since_shown(day_judged)
-  requirement = assessment.requirement
-  "  {requirement.skill} ({describe(requirement.conditions)}) on {day}"
+  "  {label(assessment.requirement)} on {day}"
 }
 
 fn not_required_lines(listed: NotRequired) -> List<Text> {
@@ -142,9 +142,8 @@ fn plan_lines(planned: Plan) -> List<Text> {
 }
 
 fn outlook_line(ahead: Outlook) -> Text {
-  requirement = ahead.requirement
   status: Text = if ahead.met_until is some(day) { "met until {day}" } else { "not met" }
-  "  {requirement.skill} ({describe(requirement.conditions)}): {status}; {advice(ahead)}"
+  "  {label(ahead.requirement)}: {status}; {advice(ahead)}"
 }
 
 fn advice(ahead: Outlook) -> Text {
@@ -174,12 +173,6 @@ fn section(verdict: Verdict, skill: Str) -> List<Text> {
   heading: List<Text> = ["", "{skill}: {status}"]
   assessments = verdict.assessments.filter(assessment => assessment.requirement.skill == skill)
   heading + assessments.flat_map(assessment => evidence(assessment))
-}
-
-fn describe(conditions: [Condition]) -> Text {
-  if conditions.is_empty() { return "any conditions" }
-
-  conditions.map(condition => "{condition.kind}: {condition.value}").join(", ")
 }
 
 data Citation { lesson: Lesson, remark: Text }
@@ -300,8 +293,8 @@ pub proof fn only_later_lessons_look_back(
 
 fn evidence(assessment: Assessment) -> List<Text> {
   // A requirement is labelled Met just when it has enough days.
-  spec label = if falls_short(assessment) { "  Not met (" } else { "  Met (" }
-  claim result.size > 0 and result[0].starts_with(label)
+  spec opening = if falls_short(assessment) { "  Not met (" } else { "  Met (" }
+  claim result.size > 0 and result[0].starts_with(opening)
 
   // Its citations follow, and nothing else does.
   claim result[1..] == citation_lines(cite(assessment))
