@@ -140,40 +140,6 @@ pub proof fn later_lessons_change_no_verdict(
   }
 }
 
-// She needed help in the requirement's skill and conditions, and hasn't shown it alone since.
-spec fn is_unanswered_help(
-  lesson: Lesson,
-  requirement: Requirement,
-  lessons: [Lesson],
-  day_judged: Date,
-) -> Bool {
-  lesson.skill == requirement.skill
-    and lesson.outcome == :prompted
-    and lesson.date <= day_judged
-    and (every condition in requirement.conditions { lesson.conditions.has(condition) })
-    and every other in lessons {
-      other.date < lesson.date or not demonstrates(other, requirement, lessons, day_judged)
-    }
-}
-
-// A met requirement never hides such help, and the latest is given. Nothing else is warned of.
-pub proof fn help_is_never_hidden(requirement: Requirement, lessons: [Lesson], day_judged: Date) {
-  spec assessment = assess(requirement, lessons, day_judged)
-  spec is_met = assessment.counted.size >= requirement.times
-  spec warned = assessment.help_since_shown(day_judged)
-  claim every lesson in lessons {
-    if is_met and is_unanswered_help(lesson, requirement, lessons, day_judged) {
-      warned is some(day) and lesson.date <= day
-    }
-  }
-
-  claim if warned is some(day) {
-    is_met and any lesson in lessons {
-      lesson.date == day and is_unanswered_help(lesson, requirement, lessons, day_judged)
-    }
-  }
-}
-
 // A count can only rise if some day has a demonstration that didn't have one before.
 proof fn no_new_day(
   requirement: Requirement,

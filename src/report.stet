@@ -6,10 +6,10 @@ import ./booking
 import ./outlook { Outlook, Prospect }
 import ./plan { Plan }
 import ./records { Lesson, Requirement }
+import ./report/citations { Citation, Citations, cite }
 import ./report/labels { describe, label }
 import ./rules { Assessment, Reason }
-import ./syllabus { Syllabus }
-import ./verdict { NotRequired, Verdict, judge }
+import ./verdict { NotRequired, Verdict }
 
 // The claims use this in place of `is_met`, so that one slip can't change both.
 spec fn falls_short(assessment: Assessment) -> Bool {
@@ -21,7 +21,7 @@ pub fn render(verdict: Verdict, planned: Plan? = none) -> Text {
   report_lines(verdict, planned).map(line => printf.replace_control_chars(line) + "\n").join("")
 }
 
-fn report_lines(verdict: Verdict, planned: Plan?) -> List<Text> {
+pub fn report_lines(verdict: Verdict, planned: Plan?) -> List<Text> {
   // The summary comes first, and every required skill has its section. A plan only adds lines.
   claim result
     == summary(verdict)
@@ -175,129 +175,13 @@ fn section(verdict: Verdict, skill: Str) -> List<Text> {
   heading + assessments.flat_map(assessment => evidence(assessment))
 }
 
-data Citation { lesson: Lesson, remark: Text }
-
-// How one requirement's lessons are cited: by a full row, or by line number alone.
-data Citations { rows: List<Citation>, too_old: List<read Lesson>, later: List<read Lesson> }
-
-fn cite(assessment: Assessment) -> Citations {
-  claim every lesson: Lesson {
-    result.rows.count(row => row.lesson == lesson)
-        + result.too_old.count(listed => listed == lesson)
-        + result.later.count(listed => listed == lesson)
-      == assessment.counted.count(cited => cited == lesson)
-        + assessment.set_aside.count(entry => entry.lesson == lesson)
-  }
-
-  claim every lesson in result.too_old {
-    lesson.outcome != :failed
-      and any entry in assessment.set_aside { entry.lesson == lesson and entry.reason == :expired }
-  }
-
-  claim every lesson in result.later {
-    lesson.outcome != :failed and any entry in assessment.set_aside {
-      entry.lesson == lesson and entry.reason == :after_day_judged
-    }
-  }
-
-  var rows = assessment.counted.map(lesson => Citation { lesson, remark: "counts" })
-  var too_old = List<read Lesson>(), later = List<read Lesson>()
-  for entry in assessment.set_aside {
-    // An old or later failure may be a recent one with the wrong year, so it keeps its row and its
-    // date.
-    is_failure = entry.lesson.outcome == :failed
-    if entry.reason is :expired and not is_failure {
-      too_old.push(entry.lesson)
-    } else if entry.reason is :after_day_judged and not is_failure {
-      later.push(entry.lesson)
-    } else {
-      rows.push(Citation {
-        lesson: entry.lesson,
-        remark: explain(entry.reason, entry.lesson, assessment.requirement),
-      })
-    }
-  }
-
-  rows.sort_by(row => (row.lesson.date, row.lesson.line))
-  Citations { rows, too_old, later }
-}
-
-// No lesson can hide under a requirement, and above all no failure.
-pub proof fn nothing_is_hidden(requirement: Requirement, lessons: [Lesson], day_judged: Date) {
-  spec cited = cite(rules.assess(requirement, lessons, day_judged))
-
-  // Each lesson in the skill is cited exactly once, and no other is.
-  claim every lesson: Lesson {
-    cited.rows.count(row => row.lesson == lesson)
-        + cited.too_old.count(listed => listed == lesson)
-        + cited.later.count(listed => listed == lesson)
-      == if lesson.skill == requirement.skill { lessons.count(given => given == lesson) } else { 0 }
-  }
-
-  // Each failure has a row, whatever its date and conditions.
-  claim every lesson in lessons {
-    if lesson.skill == requirement.skill and lesson.outcome == :failed {
-      any row in cited.rows { row.lesson == lesson }
-    }
-  }
-
-  // Only a lesson that's outside this requirement's own window goes without one, and it's in the
-  // list for its side of the window.
-  claim every lesson in cited.too_old {
-    time.days_between(lesson.date, day_judged) > requirement.within_days
-  }
-
-  claim every lesson in cited.later { lesson.date > day_judged }
-}
-
-// Nor can a failure hide by having no requirement. It has a row under one, or a line of its own.
-pub proof fn every_failure_is_shown(
-  course: Syllabus,
-  lessons: [Lesson],
-  day_judged: Date,
-  planned: Plan?,
-  failure: Lesson,
-) {
-  require lessons.has(failure), failure.outcome == :failed, course.skills.has(failure.skill)
-
-  spec verdict = judge(course, lessons, day_judged)
-  spec own_line = "  {failure.skill} failed on {failure.date} (line {failure.line})"
-  spec judged = verdict.assessments.find_where(each => each.requirement.skill == failure.skill)
-  claim if judged is some(at) {
-    any row in cite(verdict.assessments[at]).rows { row.lesson == failure }
-  }
-
-  claim if judged is none { report_lines(verdict, planned).has(own_line) }
-
-  if judged is some(at) {
-    nothing_is_hidden(course.requirements[at], lessons, day_judged)
-  } else {
-    prove verdict.not_required.failures.has(failure)
-  }
-}
-
-// With no lesson after the day judged, nothing is counted, listed or remarked on as later.
-pub proof fn only_later_lessons_look_back(
-  course: Syllabus,
-  requirement: Requirement,
-  lessons: [Lesson],
-  day_judged: Date,
-) {
-  require every lesson in lessons { lesson.date <= day_judged }
-
-  spec assessment = rules.assess(requirement, lessons, day_judged)
-  claim judge(course, lessons, day_judged).later_lessons == 0
-  claim cite(assessment).later.size == 0
-  claim every entry in assessment.set_aside { entry.reason != :after_day_judged }
-}
-
 fn evidence(assessment: Assessment) -> List<Text> {
   // A requirement is labelled Met just when it has enough days.
   spec opening = if falls_short(assessment) { "  Not met (" } else { "  Met (" }
   claim result.size > 0 and result[0].starts_with(opening)
 
   // Its citations follow, and nothing else does.
-  claim result[1..] == citation_lines(cite(assessment))
+  claim result[1..] == citation_lines(cite(assessment), assessment.requirement)
 
   requirement = assessment.requirement
   status = if assessment.is_met() { "Met" } else { "Not met" }
@@ -305,15 +189,16 @@ fn evidence(assessment: Assessment) -> List<Text> {
   window = requirement.within_days.with_noun("day")
   heading: List<Text> = ["  {status} ({describe(requirement.conditions)}): {tally} within {window}"]
 
-  heading + citation_lines(cite(assessment))
+  heading + citation_lines(cite(assessment), assessment.requirement)
 }
 
-fn citation_lines(cited: Citations) -> List<Text> {
+fn citation_lines(cited: Citations, requirement: Requirement) -> List<Text> {
   var lines = List<Text>()
 
   // Old successes pile up, so they share one line.
   if not cited.too_old.is_empty() { lines.push("    too old: {line_numbers(cited.too_old)}") }
-  for line in unicode.format_table(cited.rows.map(cells), []).lines() { lines.push("    {line}") }
+  rows = unicode.format_table(cited.rows.map(row => cells(row, requirement)), [])
+  for line in rows.lines() { lines.push("    {line}") }
   if not cited.later.is_empty() { lines.push("    later: {line_numbers(cited.later)}") }
   if lines.is_empty() { lines.push("    no lessons recorded") }
 
@@ -325,7 +210,7 @@ fn line_numbers(lessons: [read Lesson]) -> Text {
   "{noun} {lessons.map(lesson => "{lesson.line}").join(", ")}"
 }
 
-fn cells(citation: Citation) -> List<Text> {
+fn cells(citation: Citation, requirement: Requirement) -> List<Text> {
   // A row gives its own lesson's line and date, and says whether it failed.
   claim result.size == 5
     and result[0] == "line {citation.lesson.line}"
@@ -334,7 +219,13 @@ fn cells(citation: Citation) -> List<Text> {
 
   lesson = citation.lesson
   conditions = lesson.conditions.map(condition => condition.value).join(", ")
-  ["line {lesson.line}", "{lesson.date}", conditions, lesson.outcome.name, citation.remark]
+  remark: Text = if citation.reason is some(reason) {
+    explain(reason, lesson, requirement)
+  } else {
+    "counts"
+  }
+
+  ["line {lesson.line}", "{lesson.date}", conditions, lesson.outcome.name, remark]
 }
 
 fn explain(reason: Reason, lesson: Lesson, requirement: Requirement) -> Text {
