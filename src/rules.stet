@@ -63,6 +63,11 @@ fn fits(lesson: Lesson, requirement: Requirement) -> Bool {
   requirement.conditions.all(condition => lesson.conditions.has(condition))
 }
 
+// The report's claims use this in place of `is_met`, so that one slip can't change both.
+pub spec fn falls_short(assessment: Assessment) -> Bool {
+  assessment.counted.size < assessment.requirement.times
+}
+
 // The rule, in the words of SPEC.md and NOTES.md. It shares no code with `assess`.
 pub spec fn demonstrates(
   lesson: Lesson,
