@@ -11,6 +11,10 @@ pub data Problem { line: Size, message: Text }
 // The failure for a file that can't be understood in full.
 pub data Unclear { problems: List<Problem> }
 
+fn unclear_at(line: Size, messages: List<Text>) -> Unclear {
+  Unclear { problems: messages.map(message => Problem { line, message }) }
+}
+
 pub data Row { line: Size, cells: Map<Text, Text> }
 
 pub fn Row.cell(self, column: Str) -> Str {
@@ -107,30 +111,29 @@ pub fn open(text: Str) -> Sheet {
 
   var body = filled_lines(without_marks(text))
   if body.is_empty() {
-    fail Unclear {
-      problems: [Problem { line: 1, message: "expected a row that names the columns" }],
-    }
+    fail unclear_at(1, ["expected a row that names the columns"])
   }
 
   header = body.remove(0)
-  headings = header.cells() catch problem { fail Unclear { problems: [problem] } }
-  naming = student_columns.filter(column => headings.has(column))
-  if not naming.is_empty() {
-    fail Unclear { problems: naming.map(column => one_student_only(header, column)) }
-  }
-
-  if repeated_name(headings) is some(column) {
-    fail Unclear {
-      problems: [Problem { line: header.number, message: "two columns are called \"{column}\"" }],
-    }
-  }
+  headings = header.cells() catch problem { fail unclear_at(problem.line, [problem.message]) }
+  faults = heading_faults(headings)
+  if not faults.is_empty() { fail unclear_at(header.number, faults) }
 
   Sheet { header_line: header.number, headings, body }
 }
 
-fn one_student_only(header: Line, column: Str) -> Problem {
-  message = "a column can't be called \"{column}\", since the lessons must be those of one student"
-  Problem { line: header.number, message: "{message}. Give each student their own lessons file" }
+// Returns a message for each student column, or else for the first name that's repeated.
+fn heading_faults(headings: [Text]) -> List<Text> {
+  naming = student_columns.filter(column => headings.has(column))
+  if not naming.is_empty() { return naming.map(column => one_student_only(column)) }
+  if repeated_name(headings) is some(column) { return ["two columns are called \"{column}\""] }
+
+  []
+}
+
+fn one_student_only(column: Str) -> Text {
+  "a column can't be called \"{column}\", since the lessons must be those of one student. "
+    + "Give each student their own lessons file"
 }
 
 fn repeated_name(headings: [Text]) -> Text? {
@@ -151,9 +154,7 @@ fn repeated_name(headings: [Text]) -> Text? {
 pub fn Sheet.columns(self) -> List<Text> { @headings.filter(heading => not heading.is_empty()) }
 
 // Returns the failure for problems with the sheet as a whole, which are reported at its header.
-pub fn Sheet.unclear(self, messages: List<Text>) -> Unclear {
-  Unclear { problems: messages.map(message => Problem { line: @header_line, message }) }
-}
+pub fn Sheet.unclear(self, messages: List<Text>) -> Unclear { unclear_at(@header_line, messages) }
 
 pub fn Sheet.require_columns(self, required: [Text]) {
   missing = required.filter(column => not @headings.has(column))
