@@ -204,16 +204,27 @@ fn attempt<T: Owned>(row: Row, read_row: fn(Row) -> T fails Problem) -> T? {
 
 // Returns a value for every row, or else fails with a problem for each row that has one.
 pub fn Sheet.read_rows<T: Owned>(self, read_row: fn(Row) -> T fails Problem) -> List<T> {
-  claim if succeeds { result.size == @body.size }
-  claim if succeeds {
+  Reading { values, problems } = @try_rows(read_row)
+  if not problems.is_empty() { fail Unclear { problems } }
+
+  values
+}
+
+// Each row gives a value or a problem, and both lists are in the file's order.
+pub data Reading<T> { values: List<T>, problems: List<Problem> }
+
+// This is for a reader that has to compare the rows before it knows all of their problems.
+pub fn Sheet.try_rows<T: Owned>(self, read_row: fn(Row) -> T fails Problem) -> Reading<T> {
+  claim if result.problems.is_empty() { result.values.size == @body.size }
+  claim if result.problems.is_empty() {
     every at, line in @body {
       @row_on(line) is some(row)
         and attempt(row, read_row) is some(value)
-        and identical(value, result[at])
+        and identical(value, result.values[at])
     }
   }
 
-  claim if fails {
+  claim if not result.problems.is_empty() {
     any line in @body {
       @row(line) fails or (@row(line) returns row and read_row(row) fails)
     }
@@ -241,7 +252,5 @@ pub fn Sheet.read_rows<T: Owned>(self, read_row: fn(Row) -> T fails Problem) -> 
     values.push(value)
   }
 
-  if not problems.is_empty() { fail Unclear { problems } }
-
-  values
+  Reading { values, problems }
 }

@@ -1,6 +1,6 @@
 // Reads the requirements file.
 import ./records { Condition, Requirement, Times }
-import ./sheet { Row, Sheet }
+import ./sheet { Problem, Reading, Row, Unclear }
 
 // Every other column is a kind of road condition.
 const fixed_columns: List<Text> = ["skill", "times", "within_days"]
@@ -23,7 +23,11 @@ pub fn Syllabus.not_required(self) -> Set<Text> {
   @skills.difference(Set.of(@requirements.map(requirement => requirement.skill)))
 }
 
-type Entry = required(Requirement) | not_required(skill: Text)
+// What one row says, before it's compared with the others.
+type Entry =
+  | required(Requirement)
+  | flawed(skill: Text, Problem)  // It asks for the skill, but its numbers can't be used.
+  | not_required(skill: Text, line: Size)
 
 // The row names just these conditions: one for each kind whose cell isn't blank or "any".
 pub spec fn names_conditions(row: Row, kinds: [Text], conditions: [Condition]) -> Bool {
@@ -107,17 +111,16 @@ pub fn read(text: Str) -> Syllabus {
     fail file.unclear(["a road condition can't be called \"{kind}\""])
   }
 
-  required = required_skills(file)
-  entries = file.read_rows(row => read_entry(row, condition_kinds, required))
-  prove every at, line in file.body {
-    file.row_on(line) is some(row) and is_entry_for(row, condition_kinds, entries[at])
+  Reading { values: entries, problems: unread } =
+    file.try_rows(row => read_entry(row, condition_kinds))
+  var problems = unread + problems_among(entries)
+  if not problems.is_empty() {
+    problems.sort_by(problem => problem.line)
+    fail Unclear { problems }
   }
 
-  prove every entry in entries {
-    match entry {
-      :required(requirement) => required.has(requirement.skill)
-      :not_required(skill) => not required.has(skill)
-    }
+  prove every at, line in file.body {
+    file.row_on(line) is some(row) and is_entry_for(row, condition_kinds, entries[at])
   }
 
   (requirements, skills) = gather(entries)
@@ -126,33 +129,47 @@ pub fn read(text: Str) -> Syllabus {
   Syllabus { requirements, skills, condition_kinds }
 }
 
-// Returns the skills that some row asks for at least once. An unclear row is reported later, along
-// with the other rows' problems.
-fn required_skills(file: Sheet) -> Set<Text> {
-  claim every line in file.body {
-    if file.row_on(line) is some(row)
-        and row.cells.get("skill") is some(skill)
-        and number_in(row, "times") is some(times)
-        and times > 0 {
-      result.has(skill)
+// Returns a problem for each flawed row, and for each row with 0 times in a skill that another row
+// asks for, even a flawed one.
+fn problems_among(entries: [Entry]) -> List<Problem> {
+  claim if result.is_empty() {
+    every entry in entries {
+      entry is not :flawed(_, _) and every other in entries {
+        not (entry is :not_required(skill, _)
+          and other is :required(requirement)
+          and requirement.skill == skill)
+      }
     }
   }
 
-  var skills = Set<Text>()
-  for line in file.body {
-    row = file.row_on(line) else continue
-    if row.cell("times").parse_digits(10) is some(times) and times > 0 {
-      skills.add(row.cell("skill"))
+  var asked_for = Set<Text>()
+  for at, entry in entries {
+    invariant every earlier in entries[..at] {
+      if earlier is :required(requirement) { asked_for.has(requirement.skill) }
+    }
+
+    match entry {
+      :required(requirement) => asked_for.add(requirement.skill)
+      :flawed(skill, _) => asked_for.add(skill)
+      :not_required(_, _) => {}
     }
   }
 
-  skills
+  entries.filter_map(entry => match entry {
+    :flawed(_, problem) => problem
+    :not_required(skill, line) if asked_for.has(skill) => Problem {
+      line,
+      message: "this says 0 times, but another row requires \"{skill}\". "
+        + "Correct the times, or remove this row",
+    }
+    :required(_) | :not_required(_, _) => none
+  })
 }
 
 spec fn skill_of(entry: Entry) -> Text {
   match entry {
     :required(requirement) => requirement.skill
-    :not_required(skill) => skill
+    :flawed(skill, _) | :not_required(skill, _) => skill
   }
 }
 
@@ -173,7 +190,7 @@ fn gather(entries: [Entry]) -> (List<Requirement>, Set<Text>) {
   var requirements = List<Requirement>(), skills = Set<Text>()
   for entry in entries {
     match entry {
-      :not_required(skill) => skills.add(skill)
+      :flawed(skill, _) | :not_required(skill, _) => skills.add(skill)
       :required(requirement) => {
         skills.add(requirement.skill)
         requirements.push(requirement)
@@ -187,45 +204,47 @@ fn gather(entries: [Entry]) -> (List<Requirement>, Set<Text>) {
 spec fn is_entry_for(row: Row, kinds: [Text], entry: Entry) -> Bool {
   match entry {
     :required(requirement) => states(row, kinds, requirement)
-    :not_required(skill) => row.cells.get("skill") == skill and number_in(row, "times") == 0
+    :flawed(skill, _) => row.cells.get("skill") == skill
+    :not_required(skill, _) => row.cells.get("skill") == skill and number_in(row, "times") == 0
   }
 }
 
-fn read_entry(row: Row, condition_kinds: [Text], required: Set<Text>) -> Entry {
+fn read_entry(row: Row, condition_kinds: [Text]) -> Entry {
   claim if succeeds { is_entry_for(row, condition_kinds, result) }
-  claim if succeeds and result is :not_required(skill) { not required.has(skill) }
 
   skill = row.cell("skill")
   if skill.is_empty() { fail row.problem("the skill is blank") }
 
-  times = Times.of(read_count(row, "times")) else {
-    if not required.has(skill) { return :not_required(skill) }
+  times = read_number(row, "times")
+  if times == 0 { return :not_required(skill, row.line) }
 
-    fail row.problem(
-      "this says 0 times, but another row requires \"{skill}\". Correct the times, or remove this row"
-    )
-  }
+  :required(read_requirement(row, condition_kinds, times) catch problem {
+    return :flawed(skill, problem)
+  })
+}
 
-  within_days = read_count(row, "within_days")
+// `asked` is the row's number of times, which isn't 0.
+fn read_requirement(row: Row, condition_kinds: [Text], asked: Int) -> Requirement {
+  times = Times.of(asked) else fail row.problem("times is too large")
+  within_days =
+    Size.of(read_number(row, "within_days")) else fail row.problem("within_days is too large")
   if times > within_days + 1 {
     fail row.problem(
       "{times} times can't fit within {within_days.with_noun("day")}, since each day counts once"
     )
   }
 
-  :required(Requirement {
-    skill,
+  Requirement {
+    skill: row.cell("skill"),
     conditions: read_conditions(row, condition_kinds),
     times,
     within_days,
-  })
+  }
 }
 
-fn read_count(row: Row, column: Str) -> Size {
+fn read_number(row: Row, column: Str) -> Int {
   cell = row.cell(column)
-  number =
-    cell.parse_digits(10) else fail row.problem("{column} should be a whole number, not \"{cell}\"")
-  Size.of(number) else fail row.problem("{column} is too large")
+  cell.parse_digits(10) else fail row.problem("{column} should be a whole number, not \"{cell}\"")
 }
 
 // A cell is one value, and is never split into words. So "no rain" and "daylight/dark" can't pass

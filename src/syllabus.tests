@@ -55,6 +55,17 @@ test "each row with 0 times in a required skill is named, along with any other p
   ]
 }
 
+test "a row asks for its skill if its times can be read, whatever else is wrong with it" {
+  expect problems_in_row("parking\nmerging,9223372036854775807,30\nmerging,0,\n,1,30") == [
+    "2: expected 3 cells, but found 1",
+    "3: times is too large",
+    `4: this says 0 times, but another row requires "merging". Correct the times, or remove this row`,
+    "5: the skill is blank",
+  ]
+  expect problems_in_row("merging,0,\nmerging,two,30\nmerging,2")
+    == [`3: times should be a whole number, not "two"`, "4: expected 3 cells, but found 2"]
+}
+
 type Skill = merging | parking | reversing
 type FewTimes = Int where 0 <= it <= 2
 
