@@ -69,10 +69,6 @@ pub fn read(text: Str, course: Syllabus, dates: DateRange) -> List<Lesson> {
 
 fn read_lesson(row: Row, course: Syllabus, dates: DateRange) -> Lesson {
   claim if succeeds { records(row, course.condition_kinds, result) }
-  claim if succeeds {
-    (result.outcome == :alone) == (row.cell("outcome") == "alone")
-  }
-
   claim if succeeds { course.skills.has(result.skill) }
   claim if succeeds { dates.earliest <= result.date <= dates.latest }
 

@@ -21,6 +21,7 @@ pub fn report_lines(verdict: Verdict, planned: Plan?) -> List<Text> {
       + (if planned is some(given) { plan_lines(given) } else { [] })
       + verdict.skills().flat_map(skill => section(verdict, skill))
 
+  // This follows from the claim above, but `every_failure_is_shown` isn't proved without it.
   claim every failure in verdict.not_required.failures {
     result.has("  {failure.skill} failed on {failure.date} (line {failure.line})")
   }

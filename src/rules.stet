@@ -195,11 +195,7 @@ pub fn assess(requirement: Requirement, lessons: [Lesson], day_judged: Date) -> 
     }
   }
 
-  // As many lessons are cited as there are in the skill.
-  claim result.counted.size + result.set_aside.size
-    == lessons.count(lesson => lesson.skill == requirement.skill)
-
-  // They're those very lessons: none is left out, made up or cited twice.
+  // Just the lessons in the skill are cited: none is left out, made up or cited twice.
   claim every lesson: Lesson {
     result.counted.count(cited => cited == lesson)
         + result.set_aside.count(entry => entry.lesson == lesson)

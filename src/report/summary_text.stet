@@ -74,6 +74,7 @@ pub fn not_required_lines(listed: NotRequired) -> List<Text> {
     == (if listed.skills.size > 0 { ["Not required: {listed.skills.join(", ")}"] } else { [] })
       + listed.failures.map(failure => failure_line(failure))
 
+  // This follows from the claim above, but the proof of `report_lines` is slow without it.
   claim every failure in listed.failures {
     result.has("  {failure.skill} failed on {failure.date} (line {failure.line})")
   }
