@@ -210,10 +210,12 @@ pub fn assess(requirement: Requirement, lessons: [Lesson], day_judged: Date) -> 
   setbacks = find_setbacks(lessons, requirement.skill, day_judged)
   var counted = List<Lesson>(), set_aside = List<SetAside>(), counted_days = Set<Date>()
   for at, lesson in lessons {
+    // The set holds just the days that are counted, so none counts twice.
     invariant every day: Date {
       counted_days.has(day) == any cited in counted { cited.date == day }
     }
 
+    // And no demonstration so far is on a day that it lacks.
     invariant every earlier in lessons[..at] {
       if demonstrates(earlier, requirement, lessons, day_judged) { counted_days.has(earlier.date) }
     }
